@@ -1,0 +1,25 @@
+# Notes
+
+## Open questions
+- **Which directive wins when several match?** SPEC.md doesn't say. One directive decides: an
+  override beats a standing directive, then the more specific one wins, and then the newer one.
+- **May a directive turn detail down?** SPEC.md only speaks of operations that enable detail. Here a
+  directive sets the level either way, so that a health check can be silenced. Leaving such an
+  operation brings the detail back.
+- **Whose field values does a directive test?** Those of one enclosing operation, which has to have
+  all of them, and the directive's operation name if it gives one. An event's own fields aren't
+  tested, unless the caller enters an operation that has them.
+- **Is a site "always" while a temporary override enables it?** No, it's conditional. Otherwise its
+  cached answer would go wrong at the expiry, before any call had a chance to list it.
+
+## Rules that must always hold
+1. If I was told that a site is always or never enabled, a full check says the same, in every
+   context and at every time, until that site is listed for reconsideration.
+2. Leaving an operation removes exactly the detail that it enabled. Every answer is then what it
+   would be if I had never entered it.
+3. Once an override has expired, every answer is what it would be without that override, whether or
+   not I've cleaned it up.
+4. A directive for one component, operation or customer changes nothing for any other.
+5. The directive that I'm told decided an event does match it, and no matching directive outranks it.
+6. A site is only conditional if its answer really can vary, and is only listed if its
+   classification changed.
