@@ -1,0 +1,74 @@
+// The operations that one task is inside.
+
+// A name and its value, such as ("customer", "acme").
+pub type Field = (Text, Text)
+
+// Only has a meaning in the Context that returned it, and in later copies of that Context.
+pub type OperationId { number: Int }
+OperationId is Equal
+
+// A field may have several values, as a transfer has two accounts.
+pub data Operation { id: OperationId, name: Text, fields: List<Field> }
+
+// Each task keeps its own. To start a task inside the current operations, give it a copy.
+pub type Context { pub readonly operations: List<Operation>, next_number: Int }
+  // An id is never used again, so leaving an operation twice can't end a later one.
+  claim every operation in @operations { operation.id.number < @next_number }
+
+// Returns a context that's outside all operations.
+pub fn Context.new() -> Context {
+  claim result.operations.is_empty()
+
+  Context { operations: [], next_number: 0 }
+}
+
+// Enters an operation, and returns the id to leave it by.
+pub fn Context.enter(edit self, name: Str, take fields: List<Field> = []) -> OperationId {
+  claim @operations == old @operations + [Operation { id: result, name, fields: old fields }]
+  claim every operation in old @operations { operation.id != result }
+
+  id = OperationId { number: @next_number }
+  @next_number += 1
+  @operations.push(Operation { id, name, fields })
+  id
+}
+
+// Leaves one operation and stays inside all the others, even those that were entered after it.
+// Does nothing if it has already been left.
+pub fn Context.leave(edit self, id: OperationId) {
+  claim @operations == (old @operations).filter(operation => operation.id != id)
+
+  @operations.retain(operation => operation.id != id)
+}
+
+// Runs `work` inside an operation, and leaves it whether `work` returns or fails.
+pub fn Context.inside<T, E>(
+  edit self,
+  name: Str,
+  take fields: List<Field>,
+  work: fn(edit Context, OperationId) -> T fails E,
+) -> T fails E {
+  id = @enter(name, fields)
+  outcome = work(edit self, id) catch failure {
+    @leave(id)
+    fail failure
+  }
+
+  @leave(id)
+  outcome
+}
+
+// Sets a field that wasn't known on entry, such as the customer after they've signed in. It
+// replaces any values that the field had. Does nothing if the operation has been left.
+pub fn Context.set_field(edit self, id: OperationId, name: Str, value: Str) {
+  claim @operations.size == old @operations.size
+  claim every at, before in old @operations {
+    if before.id == id { @operations[at].id == id } else { @operations[at] == before }
+  }
+
+  for edit operation in @operations {
+    if operation.id != id { continue }
+    operation.fields.retain(field => field.0 != name)
+    operation.fields.push((name, value))
+  }
+}
