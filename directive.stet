@@ -1,0 +1,62 @@
+// One directive, and the events that it applies to.
+
+import ./context { Field, Operation }
+import ./level { Verbosity }
+
+// Sets the verbosity of some components, perhaps only inside an operation or for a while.
+pub data Directive {
+  // A prefix that ends between two parts of a name. If it's empty, it covers every component.
+  component: Text = "",
+  // The name of an enclosing operation. If it's empty, one of any name can supply the fields.
+  operation: Text = "",
+  // One enclosing operation has to have all of these.
+  fields: List<Field> = [],
+  level: Verbosity,
+  // The first moment at which it no longer applies. A directive that has one is an override, and
+  // one that doesn't is a standing directive.
+  expires: Moment? = none,
+}
+
+// Whether the directive's prefix covers a component. "db" covers "db", "db.pool", "db/pool" and
+// "db::pool", but not "dbus" or "db_pool".
+pub fn Directive.covers(self, component: Str) -> Bool {
+  claim result
+    == (component.starts_with(@component)
+      and (@component.size == 0
+        or @component.size == component.size
+        or component[@component.size] is '.' | '/' | ':'
+        or @component[@component.size - 1] is '.' | '/' | ':'))
+
+  end = @component.size
+  if end == 0 { return true }
+  if not component.starts_with(@component) { return false }
+  end == component.size or is_separator(component[end]) or is_separator(component[end - 1])
+}
+
+fn is_separator(byte: u8) -> Bool { byte is '.' | '/' | ':' }
+
+// Whether it only applies inside some operation.
+pub fn Directive.is_scoped(self) -> Bool { not @operation.is_empty() or not @fields.is_empty() }
+
+// Whether an operation with this name and these fields is one that the directive asks for.
+pub fn Directive.selects(self, name: Str, fields: [Field]) -> Bool {
+  claim result
+    == ((@operation == "" or @operation == name) and every field in @fields { fields.has(field) })
+
+  (@operation.is_empty() or @operation == name) and @fields.all(field => fields.has(field))
+}
+
+pub fn Directive.is_in_scope(self, operations: [Operation]) -> Bool {
+  not @is_scoped() or operations.any(operation => @selects(operation.name, operation.fields))
+}
+
+pub fn Directive.has_expired(self, now: Moment) -> Bool {
+  claim result == (@expires is some(expiry) and now >= expiry)
+
+  @expires is some(expiry) and expiry <= now
+}
+
+// Whether it has a say about an event that a component emits inside these operations.
+pub fn Directive.applies(self, component: Str, operations: [Operation], now: Moment) -> Bool {
+  @covers(component) and not @has_expired(now) and @is_in_scope(operations)
+}
