@@ -60,3 +60,20 @@ pub fn Directive.has_expired(self, now: Moment) -> Bool {
 pub fn Directive.applies(self, component: Str, operations: [Operation], now: Moment) -> Bool {
   @covers(component) and not @has_expired(now) and @is_in_scope(operations)
 }
+
+// Of the directives that apply to an event, the one with the greatest precedence decides. The
+// parts are compared in order. Being an override comes first, so that nothing in the standing
+// configuration can keep an operator from seeing what they asked for.
+pub fn Directive.precedence(self) -> (Bool, Int, Bool, Int) {
+  (@expires is not none, count_distinct(@fields), not @operation.is_empty(), @component.size)
+}
+
+// Repeating a field doesn't make a directive any more specific.
+fn count_distinct(fields: [Field]) -> Int {
+  var count = 0
+  for at, field in fields {
+    if not fields[..at].has(field) { count += 1 }
+  }
+
+  count
+}

@@ -1,0 +1,116 @@
+// A set of directives, and what they decide together. Nothing here is cached.
+
+import ./context { Operation }
+import ./directive { Directive }
+import ./level { Level, Verbosity }
+
+// A place in a program that emits events.
+pub data Site { component: Text, level: Level }
+
+// Directives are numbered from 1 as they're added, and a number is never used again.
+pub type DirectiveId = distinct Int
+
+// A directive that has been added, with its id.
+pub data Rule { id: DirectiveId, directive: Directive }
+
+// `directive` is none if no directive applied, so that the default verbosity decided.
+pub data Decision { is_enabled: Bool, directive: DirectiveId? }
+
+pub type Policy {
+  pub readonly default_level: Verbosity,
+  pub readonly rules: List<Rule>,
+  next_id: Int,
+}
+  claim every rule in @rules { Int(rule.id) < @next_id }
+  claim every a in @rules {
+    every b in @rules {
+      if a.id == b.id { a == b }
+    }
+  }
+
+pub fn Policy.new(default_level: Verbosity) -> Policy {
+  claim result.default_level == default_level and result.rules.is_empty()
+
+  Policy { default_level, rules: [], next_id: 1 }
+}
+
+pub fn Policy.add(edit self, take directive: Directive) -> DirectiveId {
+  claim @rules == old @rules + [Rule { id: result, directive: old directive }]
+  claim every rule in old @rules { rule.id < result }
+  claim @default_level == old @default_level
+
+  id = DirectiveId(@next_id)
+  @next_id += 1
+  @rules.push(Rule { id, directive })
+  id
+}
+
+// Removes the rules that pass a test, and returns them.
+pub fn Policy.remove_where(edit self, is_removed: pure fn(Rule) -> Bool) -> List<Rule> {
+  claim result == (old @rules).filter(rule => is_removed(rule))
+  claim @rules == (old @rules).filter(rule => not is_removed(rule))
+  claim @default_level == old @default_level
+
+  removed = @rules.filter(rule => is_removed(rule))
+  @rules.retain(rule => not is_removed(rule))
+  removed
+}
+
+// The full check: whether a site's event is enabled inside these operations, and by which
+// directive.
+pub fn Policy.decide(self, site: Site, operations: [Operation], now: Moment) -> Decision {
+  claim @is_right(result, site, operations, now)
+
+  var best: Size? = none
+  for at, rule in @rules {
+    invariant match best {
+      some(found) => found < at and wins(@rules[found], @rules[..at], site, operations, now)
+      none => none_applies(@rules[..at], site, operations, now)
+    }
+
+    if not rule.directive.applies(site.component, operations, now) { continue }
+    if best is some(found) and not rule.outranks(@rules[found]) { continue }
+    best = at
+  }
+
+  found = best
+    else return Decision { is_enabled: @default_level.allows(site.level), directive: none }
+  Decision { is_enabled: @rules[found].allows(site), directive: @rules[found].id }
+}
+
+pub fn Rule.allows(self, site: Site) -> Bool { @directive.level.allows(site.level) }
+
+// Of two directives with the same precedence, the newer one wins.
+pub fn Rule.outranks(self, other: Rule) -> Bool {
+  (@directive.precedence(), Int(@id)) > (other.directive.precedence(), Int(other.id))
+}
+
+// What it means for a decision to be right. These definitions are only used by claims.
+
+pub spec fn Policy.is_right(
+  self,
+  decision: Decision,
+  site: Site,
+  operations: [Operation],
+  now: Moment,
+) -> Bool {
+  match decision.directive {
+    some(id) => any rule in @rules {
+      rule.id == id
+        and wins(rule, @rules, site, operations, now)
+        and decision.is_enabled == rule.allows(site)
+    }
+    none => none_applies(@rules, site, operations, now)
+      and decision.is_enabled == @default_level.allows(site.level)
+  }
+}
+
+spec fn wins(rule: Rule, rivals: [Rule], site: Site, operations: [Operation], now: Moment) -> Bool {
+  rule.directive.applies(site.component, operations, now) and every rival in rivals {
+    if rival.directive.applies(site.component, operations, now) { not rival.outranks(rule) }
+  }
+}
+
+spec fn none_applies(rules: [Rule], site: Site, operations: [Operation], now: Moment) -> Bool {
+  every rule in rules { not rule.directive.applies(site.component, operations, now) }
+}

@@ -1,0 +1,69 @@
+import ./context { Context, Field }
+
+const noon = Moment.from_seconds(1_800_000_000)
+const acme: Field = ("customer", "acme")
+const europe: Field = ("region", "eu")
+
+fn policy_of(directives: [Directive]) -> Policy {
+  var policy = Policy.new(:warn)
+  for directive in directives { _ = policy.add(directive) }
+  policy
+}
+
+// Decides a debug event of db.pool, during a request from acme in Europe.
+fn decide(directives: [Directive], now: Moment = noon) -> Decision {
+  var context = Context.new()
+  _ = context.enter("request", [acme, europe])
+  policy_of(directives)
+    .decide(Site { component: "db.pool", level: :debug }, context.operations, now)
+}
+
+test "the default decides when no directive applies" {
+  policy = policy_of([Directive { component: "http", level: :trace }])
+  level = each(Level.all)
+  expect policy.decide(Site { component: "db", level }, [], noon)
+    == Decision { is_enabled: level is :error | :warn, directive: none }
+}
+
+test "precedence doesn't depend on the order of adding" {
+  weakest_first: List<Directive> = [
+    Directive { level: :off },
+    Directive { component: "db", level: :off },
+    Directive { component: "db.pool", level: :off },
+    Directive { operation: "request", level: :off },
+    Directive { fields: [acme, acme], level: :off },
+    Directive { operation: "request", fields: [acme], level: :off },
+    Directive { fields: [acme, europe], level: :off },
+    Directive { level: :off, expires: noon + 1h },
+    Directive { component: "db", level: :off, expires: noon + 1m },
+  ]
+
+  stronger = each(1..weakest_first.size)
+  loser = weakest_first[each(0..stronger)]
+  winner = Directive { ..weakest_first[stronger], level: :debug }
+  expect decide([winner, loser]) == Decision { is_enabled: true, directive: DirectiveId(1) }
+  expect decide([loser, winner]) == Decision { is_enabled: true, directive: DirectiveId(2) }
+}
+
+test "the newer of two equals wins, even if it turns detail down" {
+  expect decide([Directive { level: :debug }, Directive { level: :info }])
+    == Decision { is_enabled: false, directive: DirectiveId(2) }
+}
+
+test "overrides uncover one another as they expire" {
+  directives: List<Directive> = [
+    Directive { component: "db", level: :info },
+    Directive { component: "db", level: :debug, expires: noon + 10m },
+    Directive { component: "db", level: :off, expires: noon + 1m },
+  ]
+
+  expect decide(directives, noon) == Decision { is_enabled: false, directive: DirectiveId(3) }
+  expect decide(directives, noon + 1m) == Decision { is_enabled: true, directive: DirectiveId(2) }
+  expect decide(directives, noon + 10m) == Decision { is_enabled: false, directive: DirectiveId(1) }
+}
+
+test "a removed directive's id isn't used again" {
+  var policy = policy_of([Directive { level: :info }])
+  expect policy.remove_where(rule => rule.id == DirectiveId(1)).size == 1
+  expect policy.add(Directive { level: :info }) == DirectiveId(2)
+}
