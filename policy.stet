@@ -1,6 +1,8 @@
 // A set of directives, and what they decide together. Nothing here is cached.
 
-import ./context { Operation }
+part classifying
+
+import ./context { Context, Operation }
 import ./directive { Directive }
 import ./level { Level, Verbosity }
 

@@ -67,3 +67,38 @@ test "a removed directive's id isn't used again" {
   expect policy.remove_where(rule => rule.id == DirectiveId(1)).size == 1
   expect policy.add(Directive { level: :info }) == DirectiveId(2)
 }
+
+// Classifies a debug event of db.pool.
+fn classify(directives: [Directive]) -> Classification {
+  policy_of(directives).classify(Site { component: "db.pool", level: :debug })
+}
+
+const debug_for_acme = Directive { component: "db", fields: [acme], level: :debug }
+
+expect classify([]) == :never
+expect classify([Directive { component: "db", level: :debug }]) == :always
+expect classify([debug_for_acme]) == :conditional
+
+test "an override makes a site conditional, even with no operation or fields" {
+  expect classify([Directive { level: :debug, expires: each(noon, end_of_time) }]) == :conditional
+}
+
+test "a directive that silences an operation makes a site conditional" {
+  expect classify([Directive { level: :debug }, Directive { operation: "health", level: :off }])
+    == :conditional
+}
+
+test "a directive that can't change the answer doesn't make a site conditional" {
+  expect classify([Directive { ..debug_for_acme, level: :info }]) == :never
+  expect classify([Directive { ..debug_for_acme, component: "http" }]) == :never
+  expect classify([debug_for_acme, Directive { level: :trace }]) == :always
+  expect classify([Directive { level: :debug, expires: Moment.epoch() - (1 << 59) * 1us }])
+    == :never
+}
+
+test "a directive that's hidden for all of its life doesn't make a site conditional" {
+  hidden = Directive { ..debug_for_acme, expires: noon }
+  expect classify([hidden, Directive { ..hidden, level: :info }]) == :never
+  expect classify([hidden, Directive { ..hidden, level: :info, expires: noon - 1us }])
+    == :conditional
+}
