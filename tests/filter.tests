@@ -1,0 +1,67 @@
+// These use the package as another program would.
+import verbosity { Context, Decision, Directive, Filter, Site }
+
+const noon = Moment.from_seconds(1_800_000_000)
+const pool_debug = Site { component: "db.pool", level: :debug }
+
+const debug_for_acme = Directive {
+  component: "db",
+  operation: "request",
+  fields: [("customer", "acme")],
+  level: :debug,
+  expires: noon + 10m,
+}
+
+test "one component is detailed for one customer for ten minutes" {
+  var filter = Filter.new(:warn), context = Context.new()
+  standing = filter.add(Directive { component: "db.pool", level: :info })
+  override = filter.add(debug_for_acme)
+  quiet = Decision { is_enabled: false, directive: standing }
+  expect filter.check(pool_debug, context, noon) == quiet
+
+  other = context.enter("request", [("customer", "bolt")])
+  expect filter.check(pool_debug, context, noon) == quiet
+  context.leave(other)
+
+  request = context.enter("request", [("customer", "acme")])
+  expect filter.check(pool_debug, context, noon)
+    == Decision { is_enabled: true, directive: override }
+  expect filter.check(pool_debug, context, noon + 10m) == quiet
+  expect filter.check(Site { component: "http", level: :debug }, context, noon)
+    == Decision { is_enabled: false, directive: none }
+
+  context.leave(request)
+  expect filter.check(pool_debug, context, noon) == quiet
+}
+
+test "detail that two operations enable lasts until both are left" {
+  var filter = Filter.new(:warn), context = Context.new()
+  _ = filter.add(debug_for_acme)
+  ids = List.filled_by(2, _ => context.enter("request", [("customer", "acme")]))
+  first = each(0, 1)
+  context.leave(ids[first])
+  expect filter.check(pool_debug, context, noon).is_enabled
+  context.leave(ids[1 - first])
+  expect not filter.check(pool_debug, context, noon).is_enabled
+}
+
+test "an override can be removed early, once" {
+  var filter = Filter.new(:warn)
+  id = filter.add(debug_for_acme)
+  expect filter.directive(id) == debug_for_acme
+  expect filter.remove(id)
+  expect not filter.remove(id) and filter.directive(id) is none
+}
+
+test "remove_expired takes only the overrides that are due" {
+  var filter = Filter.new(:warn)
+  standing = filter.add(Directive { level: :info })
+  long = filter.add(debug_for_acme)
+  short = filter.add(Directive { level: :trace, expires: noon + 1m })
+  expect filter.next_expiry() == noon + 1m
+  expect filter.remove_expired(noon + 1m - 1us) == []
+  expect filter.remove_expired(noon + 1m).map(rule => rule.id) == [short]
+  expect filter.next_expiry() == noon + 10m
+  expect filter.remove_expired(noon + 1h).map(rule => rule.id) == [long]
+  expect filter.next_expiry() is none and filter.rules().map(rule => rule.id) == [standing]
+}
