@@ -49,3 +49,27 @@ pub spec fn Policy.is_constant(self, site: Site, is_enabled: Bool) -> Bool {
     }
   }
 }
+
+// Whether the two have the same default, and the same rules for a component.
+pub spec fn Policy.agrees_on(self, other: Policy, component: Str) -> Bool {
+  @default_level == other.default_level
+    and (every rule in @rules {
+      if rule.directive.covers(component) { other.rules.has(rule) }
+    })
+    and every rule in other.rules {
+      if rule.directive.covers(component) { @rules.has(rule) }
+    }
+}
+
+// This is why a change only has to reclassify the sites that it covers.
+pub proof fn other_components_are_ignored(a: Policy, b: Policy, site: Site) {
+  require a.agrees_on(b, site.component)
+
+  claim a.classify(site) == b.classify(site)
+
+  prove every context: Context {
+    every now: Moment {
+      a.decide(site, context.operations, now) == b.decide(site, context.operations, now)
+    }
+  }
+}

@@ -24,13 +24,35 @@ pub type Rule = policies.Rule
 pub type Site = policies.Site
 pub type Verbosity = levels.Verbosity
 
-pub type Filter { policy: Policy }
+// Only has a meaning in the Filter that returned it. Indexes count up from 0, so a cache can be a
+// List.
+pub type SiteId { pub readonly index: Size }
+SiteId is Equal
+
+// A point in one Filter's history.
+pub type Revision { number: Int }
+Revision is Equal
+
+// The point before any site was registered, which is where an empty cache starts.
+pub fn Revision.start() -> Revision { Revision { number: 0 } }
+
+// The sites to reconsider, and the revision to ask from next time.
+pub data Listing { sites: List<SiteId>, revision: Revision }
+
+type Entry { site: Site, classification: Classification, changed_at: Revision }
+
+pub type Filter { policy: Policy, entries: List<Entry>, pub readonly revision: Revision }
+  // No stored classification is ever out of date.
+  claim every entry in @entries { entry.classification == @policy.classify(entry.site) }
+  claim @revision.number >= 0
+  claim every entry in @entries { 0 < entry.changed_at.number <= @revision.number }
+  claim every pub method { @records_changes_from(old self) }
 
 // `default_level` decides the events that no directive applies to.
 pub fn Filter.new(default_level: Verbosity) -> Filter {
   claim result.rules().is_empty() and result.default_level() == default_level
 
-  Filter { policy: Policy.new(default_level) }
+  Filter { policy: Policy.new(default_level), entries: [], revision: Revision.start() }
 }
 
 pub fn Filter.default_level(self) -> Verbosity { @policy.default_level }
@@ -49,7 +71,11 @@ pub fn Filter.add(edit self, take directive: Directive) -> DirectiveId {
   claim @rules() == (old self).rules() + [Rule { id: result, directive: old directive }]
   claim every rule in (old self).rules() { rule.id < result }
 
-  @policy.add(directive)
+  id = @policy.add(directive)
+  added = [Rule { id, directive }]
+  proof others_are_current(@entries, old @policy, @policy, added)
+  reclassify(edit @entries, edit @revision, @policy, added)
+  id
 }
 
 // Removes a directive. Returns false if it had already been removed.
@@ -58,16 +84,21 @@ pub fn Filter.remove(edit self, id: DirectiveId) -> Bool {
   claim result == (old self).rules().any(rule => rule.id == id)
 
   removed = @policy.remove_where(rule => rule.id == id)
+  proof others_are_current(@entries, old @policy, @policy, removed)
+  reclassify(edit @entries, edit @revision, @policy, removed)
   not removed.is_empty()
 }
 
 // Removes the overrides that have expired, and returns them. They stop applying on time without
-// this call.
+// this call, but the sites that they made conditional stay so until they're removed.
 pub fn Filter.remove_expired(edit self, now: Moment) -> List<Rule> {
   claim result == (old self).rules().filter(rule => rule.directive.has_expired(now))
   claim @rules() == (old self).rules().filter(rule => not rule.directive.has_expired(now))
 
-  @policy.remove_where(rule => rule.directive.has_expired(now))
+  removed = @policy.remove_where(rule => rule.directive.has_expired(now))
+  proof others_are_current(@entries, old @policy, @policy, removed)
+  reclassify(edit @entries, edit @revision, @policy, removed)
+  removed
 }
 
 // Returns the earliest time at which `remove_expired` has something to remove. It may have passed.
@@ -80,4 +111,135 @@ pub fn Filter.check(self, site: Site, context: Context, now: Moment) -> Decision
   claim @policy.is_right(result, site, context.operations, now)
 
   @policy.decide(site, context.operations, now)
+}
+
+// Registers a site, so that its classification is kept up to date. Each call makes a new one, which
+// lasts as long as the Filter, so call it once for each place in the program.
+pub fn Filter.register(edit self, take site: Site) -> SiteId {
+  claim result.index == old @entries.size and @entries.size == result.index + 1
+  claim @site(result) == old site
+  claim @rules() == (old self).rules()
+
+  @revision.number += 1
+  classification = @policy.classify(site)
+  @entries.push(Entry { site, classification, changed_at: @revision })
+  SiteId { index: @entries.size - 1 }
+}
+
+pub fn Filter.is_registered(self, id: SiteId) -> Bool { id.index < @entries.size }
+
+pub fn Filter.site(self, id: SiteId) -> read Site {
+  require @is_registered(id)
+
+  @entries[id.index].site
+}
+
+// Returns a site's classification, which may be cached until the site is listed for
+// reconsideration.
+pub fn Filter.classification(self, id: SiteId) -> Classification {
+  require @is_registered(id)
+
+  claim (result is :always) == @policy.is_constant(@site(id), true)
+  claim (result is :never) == @policy.is_constant(@site(id), false)
+
+  @entries[id.index].classification
+}
+
+// Gives the same answer as `check`, and only does that work if the site is conditional.
+pub fn Filter.is_enabled(self, id: SiteId, context: Context, now: Moment) -> Bool {
+  require @is_registered(id)
+
+  claim result == @check(@site(id), context, now).is_enabled
+
+  match @classification(id) {
+    :always => true
+    :never => false
+    :conditional => @check(@site(id), context, now).is_enabled
+  }
+}
+
+// Lists the sites that were registered or reclassified after a revision. Asking uses nothing up, so
+// any number of caches can follow one Filter, each at its own pace.
+pub fn Filter.sites_to_reconsider(self, since: Revision) -> Listing {
+  require since.number <= @revision.number, "that revision is from another Filter"
+
+  claim result.revision == @revision
+  claim every id: SiteId {
+    result.sites.has(id) == (@is_registered(id) and @has_changed(id.index, since))
+  }
+
+  var sites = List<SiteId>()
+  if since == @revision { return Listing { sites, revision: @revision } }
+  for index, entry in @entries {
+    if entry.changed_at.number > since.number { sites.push(SiteId { index }) }
+  }
+
+  Listing { sites, revision: @revision }
+}
+
+// Brings the entries up to date, after `changed` were added to the policy or removed from it.
+fn reclassify(edit entries: List<Entry>, edit revision: Revision, policy: Policy, changed: [Rule]) {
+  proved require every entry in entries {
+    is_covered(entry.site, changed) or entry.classification == policy.classify(entry.site)
+  }
+
+  claim revision.number >= old revision.number and entries.size == old entries.size
+  claim every entry in entries { entry.classification == policy.classify(entry.site) }
+  claim every index, before in old entries {
+    entries[index].site == before.site
+      and if entries[index].classification == before.classification {
+        entries[index] == before
+      } else {
+        entries[index].changed_at == revision and revision.number > old revision.number
+      }
+  }
+
+  if changed.is_empty() { return }
+  revision.number += 1
+  for edit entry in entries {
+    if not is_covered(entry.site, changed) { continue }
+    classification = policy.classify(entry.site)
+    if classification == entry.classification { continue }
+    entry.classification = classification
+    entry.changed_at = revision
+  }
+}
+
+fn is_covered(site: Site, rules: [Rule]) -> Bool {
+  rules.any(rule => rule.directive.covers(site.component))
+}
+
+// These definitions are only used by claims.
+
+spec fn Filter.has_changed(self, index: Size, since: Revision) -> Bool {
+  @entries[index].changed_at.number > since.number
+}
+
+// One call keeps every site, and marks as changed exactly those that it reclassified.
+spec fn Filter.records_changes_from(self, before: Filter) -> Bool {
+  @revision.number >= before.revision.number
+    and @default_level() == before.default_level()
+    and @entries.size >= before.entries.size
+    and (every index in before.entries.size..@entries.size { @has_changed(index, before.revision) })
+    and every index, entry in before.entries {
+      if @entries[index].classification == entry.classification {
+        @entries[index] == entry
+      } else {
+        @entries[index].site == entry.site and @has_changed(index, before.revision)
+      }
+    }
+}
+
+// An entry that none of the changed rules covers still has the right classification.
+proof fn others_are_current(entries: [Entry], before: Policy, after: Policy, changed: [Rule]) {
+  require before.default_level == after.default_level
+  require every rule in before.rules { after.rules.has(rule) or changed.has(rule) }
+  require every rule in after.rules { before.rules.has(rule) or changed.has(rule) }
+  require every entry in entries { entry.classification == before.classify(entry.site) }
+
+  claim every entry in entries {
+    if not is_covered(entry.site, changed) { entry.classification == after.classify(entry.site) }
+  } by {
+    policies.other_components_are_ignored(before, after, entry.site)
+  }
 }

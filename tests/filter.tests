@@ -1,5 +1,5 @@
 // These use the package as another program would.
-import verbosity { Context, Decision, Directive, Filter, Site }
+import verbosity { Context, Decision, Directive, Filter, Revision, Site }
 
 const noon = Moment.from_seconds(1_800_000_000)
 const pool_debug = Site { component: "db.pool", level: :debug }
@@ -64,4 +64,45 @@ test "remove_expired takes only the overrides that are due" {
   expect filter.next_expiry() == noon + 10m
   expect filter.remove_expired(noon + 1h).map(rule => rule.id) == [long]
   expect filter.next_expiry() is none and filter.rules().map(rule => rule.id) == [standing]
+}
+
+test "an override lists the sites that it affects, when it's added and when it's cleaned up" {
+  var filter = Filter.new(:info)
+  debug = filter.register(pool_debug)
+  error = filter.register(Site { component: "db.pool", level: :error })
+  trace = filter.register(Site { component: "db.pool", level: :trace })
+  http = filter.register(Site { component: "http", level: :debug })
+  all = [debug, error, trace, http]
+  registered = filter.sites_to_reconsider(Revision.start())
+  expect registered.sites == all
+  expect all.map(id => filter.classification(id)) == [:never, :always, :never, :never]
+
+  _ = filter.add(debug_for_acme)
+  added = filter.sites_to_reconsider(registered.revision)
+  expect added.sites == [debug] and filter.classification(debug) == :conditional
+  expect filter.sites_to_reconsider(added.revision).sites == []
+
+  _ = filter.remove_expired(noon + 10m)
+  expect filter.sites_to_reconsider(added.revision).sites == [debug]
+  expect filter.classification(debug) == :never
+}
+
+test "one cache catching up doesn't hide a change from another" {
+  var filter = Filter.new(:info)
+  db = filter.register(pool_debug)
+  http = filter.register(Site { component: "http", level: :debug })
+  slow = filter.revision
+  _ = filter.add(Directive { component: "db", level: :debug })
+  fast = filter.sites_to_reconsider(slow).revision
+  _ = filter.add(Directive { component: "http", level: :debug })
+  expect filter.sites_to_reconsider(fast).sites == [http]
+  expect filter.sites_to_reconsider(slow).sites == [db, http]
+}
+
+test "an override ends on time even if nobody cleans it up" {
+  var filter = Filter.new(:info)
+  _ = filter.add(Directive { level: :debug, expires: noon })
+  site = filter.register(pool_debug)
+  expect filter.is_enabled(site, Context.new(), noon - 1us)
+  expect not filter.is_enabled(site, Context.new(), noon)
 }
