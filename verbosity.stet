@@ -158,10 +158,12 @@ pub fn Filter.is_enabled(self, id: SiteId, context: Context, now: Moment) -> Boo
   }
 }
 
+pub fn Filter.has_reached(self, revision: Revision) -> Bool { revision.number <= @revision.number }
+
 // Lists the sites that were registered or reclassified after a revision. Asking uses nothing up, so
 // any number of caches can follow one Filter, each at its own pace.
 pub fn Filter.sites_to_reconsider(self, since: Revision) -> Listing {
-  require since.number <= @revision.number, "that revision is from another Filter"
+  require @has_reached(since), "that revision is from another Filter"
 
   claim result.revision == @revision
   claim every id: SiteId {
@@ -211,7 +213,7 @@ fn is_covered(site: Site, rules: [Rule]) -> Bool {
 
 // These definitions are only used by claims.
 
-spec fn Filter.has_changed(self, index: Size, since: Revision) -> Bool {
+pub spec fn Filter.has_changed(self, index: Size, since: Revision) -> Bool {
   @entries[index].changed_at.number > since.number
 }
 
