@@ -1,0 +1,56 @@
+// Several tasks share one Filter, and each has its own Context.
+import tasks
+import verbosity { Context, Directive, Filter, Site, SiteId }
+
+type Diagnostics { filter: Filter }
+
+shared port Shared = Diagnostics { add, remove_expired, is_enabled }
+
+fn Diagnostics.add(edit self, directive: Directive) { _ = @filter.add(directive) }
+fn Diagnostics.remove_expired(edit self, now: Moment) { _ = @filter.remove_expired(now) }
+
+fn Diagnostics.is_enabled(self, site: SiteId, context: Context, now: Moment) -> Bool {
+  @filter.is_enabled(site, context, now)
+}
+
+// Handles one long request, and returns the minutes at which its event was enabled.
+fn serve(site: SiteId, customer: Str) -> List<Int> {
+  var context = Context.new(), minutes = List<Int>()
+  request = context.enter("request", [("customer", customer)])
+  for minute in 0..8 {
+    if minute == 6 { context.leave(request) }
+    if Shared.is_enabled(site, context, Clock.now()) { minutes.push(minute) }
+    _ = Timer.sleep(1m)
+  }
+
+  minutes
+}
+
+// Waits, turns on detail for a customer, and cleans up a minute after that has expired.
+fn operate(customer: Str, delay: Duration, length: Duration) {
+  _ = Timer.sleep(delay)
+  expires = Clock.now() + length
+  Shared.add(Directive { fields: [("customer", customer)], level: :debug, expires })
+  _ = Timer.sleep(length + 1m)
+  Shared.remove_expired(Clock.now())
+}
+
+test "requests that run at the same time each get their own customer's detail" {
+  var filter = Filter.new(:info)
+  site = filter.register(Site { component: "db", level: :debug })
+  with Shared = Diagnostics { filter } {
+    // To a package that's only told the time, a jump of the clock is the same as time passing.
+    (acme, bolt, core, _, _) = simulate(
+      except: [:clock_jump],
+      () => tasks.all(
+        () => serve(site, "acme"),
+        () => serve(site, "bolt"),
+        () => serve(site, "core"),
+        () => operate("acme", 30s, 2m),
+        () => operate("bolt", 90s, 10m),
+      ),
+    )
+
+    expect acme == [1, 2] and bolt == [2, 3, 4, 5] and core == []
+  }
+}
