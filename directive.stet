@@ -1,5 +1,10 @@
 // One directive, and the events that it applies to.
 
+part syntax
+
+import json
+import scan { ParseError, Scanner }
+import time
 import ./context { Field, Operation }
 import ./level { Verbosity }
 

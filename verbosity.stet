@@ -6,6 +6,7 @@
 
 pub module
 
+import scan
 import ./context as contexts
 import ./directive as directives
 import ./level as levels
@@ -20,9 +21,16 @@ pub type Field = contexts.Field
 pub type Level = levels.Level
 pub type Operation = contexts.Operation
 pub type OperationId = contexts.OperationId
+pub type ParseError = scan.ParseError
 pub type Rule = policies.Rule
 pub type Site = policies.Site
 pub type Verbosity = levels.Verbosity
+
+// Reads directives as an operator types them, as in
+// "info; db=debug in request where customer=acme for 10m". A duration counts from `now`.
+pub fn parse(text: Str, now: Moment) -> List<Directive> fails ParseError {
+  directives.parse(text, now)
+}
 
 // Only has a meaning in the Filter that returned it. Indexes count up from 0, so a cache can be a
 // List.

@@ -1,0 +1,88 @@
+import verbosity { Directive, Field, ParseError, Verbosity, parse }
+
+const noon = Moment.from_seconds(1_800_000_000)
+
+test "a directive with every clause" {
+  text = `db.pool=debug in request where customer=acme and region="eu; west" for 10m`
+  expect parse(text, noon) == [
+    Directive {
+      component: "db.pool",
+      operation: "request",
+      fields: [("customer", "acme"), ("region", "eu; west")],
+      level: :debug,
+      expires: noon + 10m,
+    },
+  ]
+
+  expect "{parse(text, noon)[0]}" == text.replace("for 10m", "until 2027-01-15T08:10:00.000Z")
+}
+
+fn reprinted(text: Str) -> List<Text> { parse(text, noon).map(directive => "{directive}") }
+
+expect reprinted(each("", " ;\n\n; ")) == []
+expect reprinted(" INFO ;db = debug\r\n\nhttp=off;") == ["info", "db=debug", "http=off"]
+expect reprinted("debug for 10 minutes ; warn") == ["debug until 2027-01-15T08:10:00.000Z", "warn"]
+expect reprinted("in=info in where where and=for") == ["in=info in where where and=for"]
+
+fn refusal(text: Str) -> (Int, Int, Text)? {
+  _ = parse(text, noon) catch error { return (error.line, error.column, error.message) }
+  none
+}
+
+test "a mistake is refused, with its place" {
+  (text, column, words) = each(
+    ("db", 1, "expected off, error"),
+    ("db=loud", 4, "expected off, error"),
+    ("db=", 4, "expected a level"),
+    ("=debug", 1, "expected a component"),
+    ("db.*=debug", 4, "double quotes"),
+    ("info,db=debug", 5, "double quotes"),
+    ("debug where customer='acme'", 22, "double quotes"),
+    ("debug in", 9, "expected an operation"),
+    (`debug in ""`, 10, "can't be empty"),
+    ("debug where customer", 21, "expected ="),
+    ("debug where customer= for 10m", 27, "expected the end"),
+    ("debug where a=1 b=2", 17, "expected the end"),
+    ("debug where a=1 in request", 17, "expected the end"),
+    ("debug for 10m in request", 11, "positive duration"),
+    ("debug for 10", 11, "positive duration"),
+    ("debug for 0s", 11, "positive duration"),
+    ("debug until noon", 13, "expected a time"),
+    (`debug in "open\"`, 10, "never closed"),
+    (`debug in "\q"`, 10, "JSON string"),
+  )
+
+  expect refusal("warn\n{text}") is some((2, at, message))
+    and at == column
+    and message.contains(words)
+}
+
+// Otherwise the first line would be left on for good.
+expect parse("db=debug\nfor 10m", noon) fails ParseError { line: 2, .. }
+
+test "what's printed reads back the same" (
+  parts: List<(Text, Text, List<Field>, Verbosity, u32?)>,
+  micros: u16,
+) {
+  directives = parts.map(((component, operation, fields, level, seconds)) => {
+    expires = seconds.map(count => Moment.from_seconds(count) + Int(micros) * 1us)
+    Directive { component, operation, fields, level, expires }
+  })
+
+  expect parse(directives.map(directive => "{directive}").join("\n"), noon) == directives
+}
+
+const tokens: List<Text> = [
+  "db", "debug", "debug ", "=", " in ", " where ", " and ", " for ", " until ", "10m", "a=b", "\"",
+  "\\", ";", "\n", " ", "é", "2027-01-06T12:00:00Z",
+]
+
+test "any text is either refused, or means the same once it's printed" (picks: List<u8>) {
+  text = picks.map(pick => tokens[Int(pick) % tokens.size]).join("")
+  directives = parse(text, noon) catch error {
+    expect error.offset <= text.size
+    return
+  }
+
+  expect parse(directives.map(directive => "{directive}").join(";"), noon) == directives
+}
