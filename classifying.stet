@@ -26,6 +26,10 @@ pub fn Policy.classify(self, site: Site) -> Classification {
 fn Policy.overturns(self, rule: Rule, site: Site, baseline: Bool) -> Bool {
   directive = rule.directive
   if rule.allows(site) == baseline or not directive.covers(site.component) { return false }
+
+  // This rule's best chance is the baseline. Without the shortcut, setting a component's level over
+  // and over would make classifying take quadratic time.
+  if not directive.is_scoped() and directive.expires is none { return false }
   @decide(site, narrowest_context(directive).operations, last_moment(directive)).is_enabled
     != baseline
 }

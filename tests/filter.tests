@@ -106,3 +106,12 @@ test "an override ends on time even if nobody cleans it up" {
   expect filter.is_enabled(site, Context.new(), noon - 1us)
   expect not filter.is_enabled(site, Context.new(), noon)
 }
+
+test "a level can be set thousands of times, and the newest setting counts" {
+  var filter = Filter.new(:info)
+  site = filter.register(pool_debug)
+  for turn in 0..3000 {
+    _ = filter.add(Directive { component: "db", level: if turn % 2 == 0 { :debug } else { :info } })
+    expect filter.classification(site) == if turn % 2 == 0 { :always } else { :never }
+  }
+}
