@@ -17,7 +17,7 @@ pub fn Policy.classify(self, site: Site) -> Classification {
   claim (result is :always) == @is_constant(site, true)
   claim (result is :never) == @is_constant(site, false)
 
-  baseline = @decide(site, [], end_of_time).is_enabled
+  baseline = @decide(site, Context.new().operations, end_of_time).is_enabled
   if @rules.any(rule => @overturns(rule, site, baseline)) { return :conditional }
   if baseline { :always } else { :never }
 }

@@ -63,7 +63,15 @@ pub fn Context.inside<T, E>(
 pub fn Context.set_field(edit self, id: OperationId, name: Str, value: Str) {
   claim @operations.size == old @operations.size
   claim every at, before in old @operations {
-    if before.id == id { @operations[at].id == id } else { @operations[at] == before }
+    @operations[at]
+      == if before.id == id {
+        Operation {
+          ..before,
+          fields: before.fields.filter(field => field.0 != name) + [(name, value)],
+        }
+      } else {
+        before
+      }
   }
 
   for edit operation in @operations {
