@@ -23,3 +23,19 @@
 5. The directive that I'm told decided an event does match it, and no matching directive outranks it.
 6. A site is only conditional if its answer really can vary, and is only listed if its
    classification changed.
+
+## Other rules
+- An override stops applying at the very moment of its expiry. One that has already expired can be
+  added, and does nothing.
+- Expiry goes by the time that the caller passes. If their clock is set back, an override that
+  hasn't been removed applies again.
+- Names and values are compared exactly, byte by byte. Only a level may be typed in any case.
+- An operation may have several values for one field, and a directive matches any of them.
+  `set_field` replaces them all.
+- A field that's repeated in a directive counts once toward its precedence.
+- Leaving an operation twice, or setting a field on one that was left, does nothing.
+- A copy of a Context is independent, so it stays inside an operation that the original leaves.
+- A site stays listed if its classification changed and then changed back.
+- Sites can't be unregistered, and registering an equal Site again makes another one.
+- `parse` refuses the whole text at its first mistake, and gives the line and column. A duration
+  that isn't positive is a mistake, and so is an empty operation name.
