@@ -52,6 +52,10 @@ pub fn Directive.selects(self, name: Str, fields: [Field]) -> Bool {
 }
 
 pub fn Directive.is_in_scope(self, operations: [Operation]) -> Bool {
+  claim result
+    == ((@operation == "" and @fields.size == 0)
+      or any operation in operations { @selects(operation.name, operation.fields) })
+
   not @is_scoped() or operations.any(operation => @selects(operation.name, operation.fields))
 }
 
@@ -63,6 +67,8 @@ pub fn Directive.has_expired(self, now: Moment) -> Bool {
 
 // Whether it has a say about an event that a component emits inside these operations.
 pub fn Directive.applies(self, component: Str, operations: [Operation], now: Moment) -> Bool {
+  claim result == (@covers(component) and @is_in_scope(operations) and not @has_expired(now))
+
   @covers(component) and not @has_expired(now) and @is_in_scope(operations)
 }
 
