@@ -102,10 +102,11 @@ A full check looks at every directive, so remove the ones that you've replaced.
   operation has its name or one of its fields.
 - The directive that `check` names applies to the event, and no other that applies outranks it. A
   debug override takes effect in its component and operation, whatever the standing directives say.
+- `parse` never loops forever.
 
 The promises that span several calls are in proved.stet.
 
-These are only tested: the rest of the order of precedence, the order of the levels, reading and
-printing directives, `inside` and `next_expiry`. The package is also compared with a slow model, and
-run with tasks that share a Filter. A site id or a revision that a Filter hasn't reached yet is
+These are only tested: the rest of the order of precedence, the order of the levels, what directives
+parse to and print as, `inside` and `next_expiry`. The package is also compared with a slow model,
+and run with tasks that share a Filter. A site id or a revision that a Filter hasn't reached yet is
 caught at run time, by a panic. Other mix-ups between two Filters or two Contexts aren't caught.

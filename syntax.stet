@@ -39,6 +39,8 @@ fn spell(word: Str) -> Text {
 
 // A duration counts from `now`.
 pub fn parse(text: Str, now: Moment) -> List<Directive> fails ParseError {
+  claim terminates
+
   var scanner = scan.new(text), directives = List<Directive>()
   while not scanner.is_at_end() {
     decreases scanner.remaining()
@@ -53,6 +55,8 @@ pub fn parse(text: Str, now: Moment) -> List<Directive> fails ParseError {
 }
 
 fn read_directive(edit scanner: Scanner, now: Moment) -> Directive {
+  claim scanner.remaining() <= old scanner.remaining()
+
   var start = scanner.offset(), word = read_word(edit scanner, "a component or a level")
   var component = ""
   if eat_equals(edit scanner) {
@@ -75,6 +79,8 @@ fn read_directive(edit scanner: Scanner, now: Moment) -> Directive {
 }
 
 fn read_operation(edit scanner: Scanner) -> Text {
+  claim scanner.remaining() <= old scanner.remaining()
+
   start = scanner.offset()
   name = read_word(edit scanner, "an operation")
 
@@ -87,12 +93,16 @@ fn read_operation(edit scanner: Scanner) -> Text {
 }
 
 fn read_field(edit scanner: Scanner) -> Field {
+  claim scanner.remaining() <= old scanner.remaining()
+
   name = read_word(edit scanner, "a field")
   if not eat_equals(edit scanner) { fail scanner.error("expected = after the field's name") }
   (name, read_word(edit scanner, "a value"))
 }
 
 fn read_expiry(edit scanner: Scanner, now: Moment) -> Moment? {
+  claim scanner.remaining() <= old scanner.remaining()
+
   if eat_keyword(edit scanner, "for") {
     start = scanner.offset()
     length = time.parse_duration(scanner.eat_until_one_of(terminators).trim())
@@ -112,6 +122,8 @@ fn read_expiry(edit scanner: Scanner, now: Moment) -> Moment? {
 // Each function below also skips the blanks after what it reads.
 
 fn read_word(edit scanner: Scanner, expected: Str) -> Text {
+  claim scanner.remaining() <= old scanner.remaining()
+
   word: Text = if scanner.peek_byte() == '"' {
     read_quoted(edit scanner)
   } else {
@@ -130,6 +142,8 @@ fn read_word(edit scanner: Scanner, expected: Str) -> Text {
 }
 
 fn read_quoted(edit scanner: Scanner) -> Text {
+  claim scanner.remaining() <= old scanner.remaining()
+
   start = scanner.offset()
   _ = scanner.eat("\"")
   while not scanner.eat("\"") {
@@ -145,6 +159,8 @@ fn read_quoted(edit scanner: Scanner) -> Text {
 }
 
 fn eat_equals(edit scanner: Scanner) -> Bool {
+  claim scanner.remaining() <= old scanner.remaining()
+
   found = scanner.eat("=")
   scanner.skip_while(blanks)
   found
@@ -152,6 +168,8 @@ fn eat_equals(edit scanner: Scanner) -> Bool {
 
 // The scanner's own `eat_keyword` would look past a line break, which ends a directive here.
 fn eat_keyword(edit scanner: Scanner, keyword: Str) -> Bool {
+  claim scanner.remaining() <= old scanner.remaining() - if result { keyword.size } else { 0 }
+
   var ahead = scanner
   if ahead.eat_while(bare) != keyword { return false }
   ahead.skip_while(blanks)
@@ -160,6 +178,8 @@ fn eat_keyword(edit scanner: Scanner, keyword: Str) -> Bool {
 }
 
 fn is_at_terminator(edit scanner: Scanner) -> Bool {
+  claim scanner.remaining() <= old scanner.remaining()
+
   scanner.skip_while(blanks)
   terminators.has(scanner.peek_byte() else return true)
 }
