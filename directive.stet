@@ -81,10 +81,24 @@ pub fn Directive.precedence(self) -> (Bool, Int, Bool, Int) {
 
 // Repeating a field doesn't make a directive any more specific.
 fn count_distinct(fields: [Field]) -> Int {
+  claim result == without_repeats(fields).size
+
   var count = 0
   for at, field in fields {
+    invariant count == without_repeats(fields[..at]).size
+
     if not fields[..at].has(field) { count += 1 }
   }
 
   count
+}
+
+// Only used by claims.
+pub spec fn without_repeats(fields: [Field]) -> [Field] {
+  claim result.all_distinct(field => field)
+  claim every field: Field { result.has(field) == fields.has(field) }
+
+  last = fields.last() else return []
+  earlier = without_repeats(fields[..fields.size - 1])
+  if earlier.has(last) { earlier } else { earlier + [last] }
 }

@@ -19,4 +19,16 @@ pub table Verbosity | detail: Int {
   trace             | 5
 }
 
-pub fn Verbosity.allows(self, level: Level) -> Bool { level.detail <= @detail }
+pub fn Verbosity.allows(self, level: Level) -> Bool {
+  // This names the levels, so that it doesn't depend on the numbers above.
+  claim result == match self {
+    :off => false
+    :error => level is :error
+    :warn => level is :error | :warn
+    :info => level is :error | :warn | :info
+    :debug => level is :error | :warn | :info | :debug
+    :trace => true
+  }
+
+  level.detail <= @detail
+}

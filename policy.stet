@@ -3,7 +3,7 @@
 part classifying
 
 import ./context { Context, Operation }
-import ./directive { Directive }
+import ./directive { Directive, without_repeats }
 import ./level { Level, Verbosity }
 
 // A place in a program that emits events.
@@ -84,6 +84,8 @@ pub fn Rule.allows(self, site: Site) -> Bool { @directive.level.allows(site.leve
 
 // Of two directives with the same precedence, the newer one wins.
 pub fn Rule.outranks(self, other: Rule) -> Bool {
+  claim result == comes_first(self, other)
+
   (@directive.precedence(), Int(@id)) > (other.directive.precedence(), Int(other.id))
 }
 
@@ -100,16 +102,34 @@ pub spec fn Policy.is_right(
     some(id) => any rule in @rules {
       rule.id == id
         and wins(rule, @rules, site, operations, now)
-        and decision.is_enabled == rule.allows(site)
+        and decision.is_enabled == rule.directive.level.allows(site.level)
     }
     none => none_applies(@rules, site, operations, now)
       and decision.is_enabled == @default_level.allows(site.level)
   }
 }
 
+// README.md's three steps, in its own order and without `Directive.precedence`.
+spec fn comes_first(rule: Rule, rival: Rule) -> Bool {
+  a = rule.directive
+  b = rival.directive
+
+  // 1. An override beats a standing directive.
+  if (a.expires is none) != (b.expires is none) { return b.expires is none }
+
+  // 2. Then more fields win, then naming an operation, and then the longer component.
+  (a_count, b_count) = (without_repeats(a.fields).size, without_repeats(b.fields).size)
+  if a_count != b_count { return a_count > b_count }
+  if (a.operation == "") != (b.operation == "") { return b.operation == "" }
+  if a.component.size != b.component.size { return a.component.size > b.component.size }
+
+  // 3. Then the newer one wins. `add` claims that it has the greater id.
+  rule.id > rival.id
+}
+
 spec fn wins(rule: Rule, rivals: [Rule], site: Site, operations: [Operation], now: Moment) -> Bool {
   rule.directive.applies(site.component, operations, now) and every rival in rivals {
-    if rival.directive.applies(site.component, operations, now) { not rival.outranks(rule) }
+    if rival.directive.applies(site.component, operations, now) { not comes_first(rival, rule) }
   }
 }
 

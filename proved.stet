@@ -122,20 +122,29 @@ pub fn directive_leaves_others_alone(
   filter.check(site, context, now) == before
 }
 
-// No standing directive can keep an operator from seeing a component inside their operation.
+// No standing directive can keep an operator from getting the level that they asked for, anywhere
+// under their component and inside their operation.
 pub fn override_beats_standing_directives(
   edit filter: Filter,
   edit context: Context,
   override: Directive,
+  site: Site,
   now: Moment,
 ) -> Bool {
   require filter.rules().all(rule => rule.directive.expires is none)
-  require override.level == :debug and override.expires is some(expiry) and now < expiry
+  require override.covers(site.component) and override.expires is some(expiry) and now < expiry
 
   claim result
 
   id = filter.add(override)
   _ = context.enter(override.operation, override.fields)
-  decision = filter.check(Site { component: override.component, level: :debug }, context, now)
-  decision.is_enabled and decision.directive == id
+  decision = filter.check(site, context, now)
+  decision.directive == id and decision.is_enabled == override.level.allows(site.level)
+}
+
+// No mix of directives drops a component's errors while it lets anything else of its through.
+pub proof fn errors_are_dropped_last(filter: Filter, site: Site, context: Context, now: Moment) {
+  require filter.check(site, context, now).is_enabled
+
+  claim filter.check(Site { ..site, level: :error }, context, now).is_enabled
 }
