@@ -21,7 +21,7 @@ pub data Decision { is_enabled: Bool, directive: DirectiveId? }
 pub type Policy {
   pub readonly default_level: Verbosity,
   pub readonly rules: List<Rule>,
-  next_id: Int,
+  pub readonly next_id: Int,
 }
   claim every rule in @rules { Int(rule.id) < @next_id }
   claim every a in @rules {

@@ -1,9 +1,20 @@
 // The package's promises that span several calls. Each function makes the calls as a user would,
 // and its claim says what they see. This file is only here for its proofs.
 
-import ./verbosity { Context, Directive, DirectiveId, Field, Filter, OperationId, Site, SiteId }
+import ./verbosity {
+  Context, Decision, Directive, DirectiveId, Field, Filter, OperationId, Rule, Site, SiteId,
+}
 
 pub type Change = add(Directive) | remove(DirectiveId) | remove_expired(Moment) | register(Site)
+
+fn apply(edit filter: Filter, change: Change) {
+  match change {
+    :add(directive) => _ = filter.add(directive)
+    :remove(id) => _ = filter.remove(id)
+    :remove_expired(now) => _ = filter.remove_expired(now)
+    :register(site) => _ = filter.register(site)
+  }
+}
 
 // Whatever changes follow, a cached always or never agrees with the full check in any context and
 // at any time, unless its site is listed.
@@ -25,12 +36,7 @@ pub fn cached_answer_holds_until_listed(
     invariant filter.is_registered(id) and filter.site(id) == site and filter.has_reached(seen)
     invariant filter.classification(id) == cached or filter.has_changed(id.index, seen)
 
-    match change {
-      :add(directive) => _ = filter.add(directive)
-      :remove(other) => _ = filter.remove(other)
-      :remove_expired(at) => _ = filter.remove_expired(at)
-      :register(other) => _ = filter.register(other)
-    }
+    apply(edit filter, change)
   }
 
   if filter.sites_to_reconsider(seen).sites.has(id) { return true }
@@ -97,6 +103,70 @@ pub fn expired_override_is_as_good_as_gone(
 
   before = filter.check(site, context, now)
   _ = filter.remove(id)
+  filter.check(site, context, now) == before
+}
+
+// From an override's expiry on, the answer and its directive are those of a Filter that got all the
+// same changes, but never the override. The changes may clean it up or leave it there.
+pub fn expired_override_might_never_have_been(
+  start: Filter,
+  override: Directive,
+  changes: [Change],
+  site: Site,
+  context: Context,
+  now: Moment,
+) -> Bool {
+  require override.expires is some(expiry) and expiry <= now
+
+  claim result
+
+  var had = start, spared = start
+  id = had.add(override)
+  for change in changes {
+    invariant had.default_level() == spared.default_level()
+    invariant Int(id) <= spared.next_id() and had.next_id() == spared.next_id() + 1
+    invariant every rule in spared.rules() {
+      any twin in had.rules() { is_twin(rule, twin, id) }
+    }
+
+    invariant every twin in had.rules() {
+      twin.directive == override and twin.id == id
+        or any rule in spared.rules() { is_twin(rule, twin, id) }
+    }
+
+    apply(edit spared, change)
+    apply(edit had, if change is :remove(other) { :remove(renumber(other, id)) } else { change })
+  }
+
+  expected = spared.check(site, context, now)
+  had.check(site, context, now)
+    == Decision { ..expected, directive: expected.directive.map(other => renumber(other, id)) }
+}
+
+// The override used up an id, so each directive that's added after it gets the next one.
+fn renumber(id: DirectiveId, override: DirectiveId) -> DirectiveId {
+  if id < override { id } else { DirectiveId(Int(id) + 1) }
+}
+
+spec fn is_twin(rule: Rule, twin: Rule, override: DirectiveId) -> Bool {
+  twin.directive == rule.directive
+    and Int(twin.id) == Int(rule.id) + if rule.id < override { 0 } else { 1 }
+}
+
+// Cleaning up changes no answer from then on.
+pub fn cleaning_up_changes_nothing(
+  edit filter: Filter,
+  cleaned_at: Moment,
+  site: Site,
+  context: Context,
+  now: Moment,
+) -> Bool {
+  require cleaned_at <= now
+
+  claim result
+
+  before = filter.check(site, context, now)
+  _ = filter.remove_expired(cleaned_at)
   filter.check(site, context, now) == before
 }
 

@@ -71,6 +71,11 @@ pub fn Filter.rules(self) -> [Rule] { @policy.rules }
 
 // Returns the directive that a Decision named, unless it has been removed since.
 pub fn Filter.directive(self, id: DirectiveId) -> read Directive? {
+  claim (result is none) == every rule in @rules() { rule.id != id }
+  claim every rule in @rules() {
+    if rule.id == id { result == rule.directive }
+  }
+
   (try @policy.rules.first_where(rule => rule.id == id)).directive
 }
 
@@ -78,6 +83,7 @@ pub fn Filter.directive(self, id: DirectiveId) -> read Directive? {
 pub fn Filter.add(edit self, take directive: Directive) -> DirectiveId {
   claim @rules() == (old self).rules() + [Rule { id: result, directive: old directive }]
   claim every rule in (old self).rules() { rule.id < result }
+  claim Int(result) == (old self).next_id() and @next_id() == Int(result) + 1
 
   id = @policy.add(directive)
   added = [Rule { id, directive }]
@@ -111,6 +117,10 @@ pub fn Filter.remove_expired(edit self, now: Moment) -> List<Rule> {
 
 // Returns the earliest time at which `remove_expired` has something to remove. It may have passed.
 pub fn Filter.next_expiry(self) -> Moment? {
+  claim every now: Moment {
+    (result is some(due) and due <= now) == any rule in @rules() { rule.directive.has_expired(now) }
+  }
+
   @policy.rules.filter_map(rule => rule.directive.expires).min()
 }
 
@@ -220,6 +230,8 @@ fn is_covered(site: Site, rules: [Rule]) -> Bool {
 }
 
 // These definitions are only used by claims.
+
+pub spec fn Filter.next_id(self) -> Int { @policy.next_id }
 
 pub spec fn Filter.has_changed(self, index: Size, since: Revision) -> Bool {
   @entries[index].changed_at.number > since.number
