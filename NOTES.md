@@ -11,6 +11,9 @@
   tested, unless the caller enters an operation that has them.
 - **Is a site "always" while a temporary override enables it?** No, it's conditional. Otherwise its
   cached answer would go wrong at the expiry, before any call had a chance to list it.
+- **May an operation's id go from one copy of a Context to another?** Only if it's from before the
+  copy. A later one is ignored, unless the other copy entered the very same operation at that point.
+  Ruling that out too would take a Context that can't be copied, or a source of random ids.
 
 ## Rules that must always hold
 1. If I was told that a site is always or never enabled, a full check says the same, in every

@@ -62,8 +62,16 @@ Of the directives that apply to an event, one decides, and it may turn detail up
 | `context.enter(name, fields)`, `leave(id)` | Do the same by hand. Operations can be left in any order. |
 | `context.set_field(id, name, value)` | Sets a field that wasn't known on entry. |
 
-Ids and revisions only have a meaning in the Filter or Context that gave them. Both are plain
-values. To share a Filter between tasks, put it behind a port, as tests/tasks.tests does.
+A Filter and a Context are plain values. To share a Filter between tasks, put it behind a port, as
+tests/tasks.tests does. To start a task inside the current operations, give it a copy of the Context.
+
+Ids and revisions only have a meaning in the Filter or Context that gave them, and in copies of it
+that are made *afterward*. Once you've copied one, don't pass new ids between the two:
+- A Context ignores an id from another, unless it has an operation that was entered with the same
+  name and fields, after the same number of others. It can't tell those two apart, so `leave` would
+  end its own operation and lose that detail, and `set_field` would change it.
+- A Filter panics at a site id or a revision that it hasn't reached. It takes any other id or
+  revision for its own, so it may answer for the wrong site or remove the wrong directive.
 
 ## Caching
 To skip even the call and the clock, keep each site's classification where it's used. Start from
@@ -108,5 +116,4 @@ The promises that span several calls are in proved.stet.
 
 These are only tested: the rest of the order of precedence, the order of the levels, what directives
 parse to and print as, `inside` and `next_expiry`. The package is also compared with a slow model,
-and run with tasks that share a Filter. A site id or a revision that a Filter hasn't reached yet is
-caught at run time, by a panic. Other mix-ups between two Filters or two Contexts aren't caught.
+and run with tasks that share a Filter.

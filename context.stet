@@ -1,10 +1,15 @@
 // The operations that one task is inside.
 
+import xxh
+
 // A name and its value, such as ("customer", "acme").
 pub type Field = (Text, Text)
 
 // Only has a meaning in the Context that returned it, and in later copies of that Context.
-pub type OperationId { number: Int }
+//
+// A Context and its copy go on to use the same numbers. The fingerprint of what was entered keeps
+// an id that strays from one to the other from ending an unrelated operation there.
+pub type OperationId { number: Int, fingerprint: u64 }
 OperationId is Equal
 
 // A field may have several values, as a transfer has two accounts.
@@ -27,14 +32,20 @@ pub fn Context.enter(edit self, name: Str, take fields: List<Field> = []) -> Ope
   claim @operations == old @operations + [Operation { id: result, name, fields: old fields }]
   claim every operation in old @operations { operation.id != result }
 
-  id = OperationId { number: @next_number }
+  id = OperationId { number: @next_number, fingerprint: fingerprint_of(name, fields) }
   @next_number += 1
   @operations.push(Operation { id, name, fields })
   id
 }
 
+fn fingerprint_of(name: Str, fields: [Field]) -> u64 {
+  var hash = xxh.xxh64(name)
+  for (field, value) in fields { hash = xxh.xxh64(value, xxh.xxh64(field, hash)) }
+  hash
+}
+
 // Leaves one operation and stays inside all the others, even those that were entered after it.
-// Does nothing if it has already been left.
+// Does nothing if it has already been left, or was never entered here.
 pub fn Context.leave(edit self, id: OperationId) {
   claim @operations == (old @operations).filter(operation => operation.id != id)
 

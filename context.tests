@@ -27,6 +27,46 @@ test "a copy stays inside an operation that the original has left" {
   expect names(parent) == [] and names(child) == ["request"]
 }
 
+test "an id that the original gave after copying doesn't touch the copy's own operation" {
+  var original = Context.new()
+  var child = copy original
+  (name, fields): (Text, List<Field>) = each(
+    ("cleanup", []),
+    ("cleanup", [("customer", "acme")]),
+    ("request", []),
+    ("request", [("customer", "bolt")]),
+    ("request", [("account", "acme")]),
+    ("request", [("acme", "customer")]),
+    ("request", [("customera", "cme")]),
+    ("request", [("customer", "acme"), ("", "")]),
+  )
+
+  foreign = original.enter(name, fields)
+  _ = child.enter("request", [("customer", "acme")])
+  before = copy child.operations
+  child.set_field(foreign, "customer", "core")
+  child.leave(foreign)
+  expect child.operations == before
+}
+
+test "an id from before the copy works in both, even after set_field" {
+  var original = Context.new()
+  request = original.enter("request", [("customer", "guest")])
+  var child = copy original
+  child.set_field(request, "customer", "acme")
+  child.leave(request)
+  expect names(child) == [] and original.operations[0].fields == [("customer", "guest")]
+  original.leave(request)
+  expect names(original) == []
+}
+
+// README.md warns of this. Equal values that get equal calls can't give different results.
+test "two copies that enter the very same operation give the same id" {
+  var original = Context.new()
+  var child = copy original
+  expect original.enter("query") == child.enter("query")
+}
+
 data Declined {}
 
 test "inside leaves its operation when the work returns" {

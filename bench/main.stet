@@ -46,7 +46,17 @@ fn measure(override_count: Int, is_global: Bool) {
   Console.print("  µs for a cached site {cached}, and a conditional one {checked} ({enabled} on)")
 }
 
+fn measure_context() {
+  var context = Context.new()
+  visit = micros_each(1_000_000, index => {
+    context.leave(context.enter("request", [("region", "eu"), ("customer", "customer{index}")]))
+  })
+
+  Console.print("µs to enter and leave an operation with two fields {visit}")
+}
+
 fn main() {
+  measure_context()
   for override_count in [10, 100, 1000] {
     measure(override_count, false)
     measure(override_count, true)
