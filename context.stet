@@ -19,6 +19,7 @@ pub data Operation { id: OperationId, name: Text, fields: List<Field> }
 pub type Context { pub readonly operations: List<Operation>, next_number: Int }
   // An id is never used again, so leaving an operation twice can't end a later one.
   claim every operation in @operations { operation.id.number < @next_number }
+  claim @operations.all_distinct(operation => operation.id)
 
 // Returns a context that's outside all operations.
 pub fn Context.new() -> Context {
@@ -48,11 +49,15 @@ fn fingerprint_of(name: Str, fields: [Field]) -> u64 {
 // Does nothing if it has already been left, or was never entered here.
 pub fn Context.leave(edit self, id: OperationId) {
   claim @operations == (old @operations).filter(operation => operation.id != id)
+  claim every at, operation in old @operations {
+    if operation.id == id { @operations == (old @operations).without(at) }
+  }
 
   @operations.retain(operation => operation.id != id)
 }
 
-// Runs `work` inside an operation, and leaves it whether `work` returns or fails.
+// Runs `work` inside an operation, and leaves it whether `work` returns or fails. Its claim is
+// `inside_enters_and_leaves` in proved.stet, since one here couldn't say what `work` is given.
 pub fn Context.inside<T, E>(
   edit self,
   name: Str,

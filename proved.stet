@@ -2,7 +2,8 @@
 // and its claim says what they see. This file is only here for its proofs.
 
 import ./verbosity {
-  Context, Decision, Directive, DirectiveId, Field, Filter, OperationId, Rule, Site, SiteId,
+  Context, Decision, Directive, DirectiveId, Field, Filter, Operation, OperationId, Rule, Site,
+  SiteId,
 }
 
 pub type Change = add(Directive) | remove(DirectiveId) | remove_expired(Moment) | register(Site)
@@ -47,27 +48,124 @@ pub fn cached_answer_holds_until_listed(
   }
 }
 
-// After an operation is left, the answer is the one in a context that never entered it. That holds
-// even while an operation that was entered inside it goes on.
+// What a task may do while it's inside an operation. A number picks one of the other operations,
+// which may have been entered before that one or after it.
+pub type Action =
+  | enter(Text, List<Field>)
+  | leave(Size)
+  | set_field(Size, Text, Text)
+  | set_own_field(Text, Text)
+
+// After an operation is left, the answer is the one in a context that did everything else, but
+// never entered it.
 pub fn leaving_undoes_entering(
   filter: Filter,
   start: Context,
-  outer: (Text, List<Field>),
-  inner: (Text, List<Field>)?,
+  name: Str,
+  fields: List<Field>,
+  actions: [Action],
   site: Site,
   now: Moment,
 ) -> Bool {
   claim result
 
   var visited = start, untouched = start
-  id = visited.enter(outer.0, outer.1)
-  if inner is some((name, fields)) {
-    _ = visited.enter(name, fields)
-    _ = untouched.enter(name, fields)
+  id = visited.enter(name, fields)
+  act_on_both(edit visited, edit untouched, id, actions)
+  visited.leave(id)
+  proof ids_are_ignored(filter, visited, untouched, site, now)
+  filter.check(site, visited, now) == filter.check(site, untouched, now)
+}
+
+data WorkFailed {}
+
+// `inside` runs the work inside the operation, and passes on its result or its failure. Either way,
+// the answer is then the one in a context that never entered it.
+pub fn inside_enters_and_leaves(
+  filter: Filter,
+  start: Context,
+  name: Str,
+  fields: List<Field>,
+  actions: [Action],
+  outcome: Int?,
+  site: Site,
+  now: Moment,
+) -> Bool {
+  claim result
+
+  var visited = start, untouched = start, runs = 0, was_inside = false
+  returned: Int? = visited.inside(name, fields, (edit context, id) => {
+    runs += 1
+    was_inside = context.operations == start.operations + [Operation { id, name, fields }]
+    act_on_both(edit context, edit untouched, id, actions)
+    outcome else fail WorkFailed {}
+  }) catch _ {
+    none
   }
 
-  visited.leave(id)
-  filter.check(site, visited, now) == filter.check(site, untouched, now)
+  proof ids_are_ignored(filter, visited, untouched, site, now)
+  runs == 1
+    and was_inside
+    and returned == outcome
+    and filter.check(site, visited, now) == filter.check(site, untouched, now)
+}
+
+// Takes each action in a context that has just entered the operation `id`, and in one that hasn't.
+fn act_on_both(edit visited: Context, edit untouched: Context, id: OperationId, actions: [Action]) {
+  proved require has_one_more(visited, untouched, id, untouched.operations.size)
+
+  claim any own in 0..visited.operations.size { has_one_more(visited, untouched, id, own) }
+
+  var own = untouched.operations.size
+  for action in actions {
+    invariant has_one_more(visited, untouched, id, own)
+
+    match action {
+      :enter(name, fields) => {
+        _ = visited.enter(name, fields)
+        _ = untouched.enter(name, fields)
+      }
+      :leave(at) => if at < untouched.operations.size {
+        visited.leave(visited.operations[skipping(own, at)].id)
+        untouched.leave(untouched.operations[at].id)
+        if at < own { own -= 1 }
+      }
+      :set_field(at, name, value) => if at < untouched.operations.size {
+        visited.set_field(visited.operations[skipping(own, at)].id, name, value)
+        untouched.set_field(untouched.operations[at].id, name, value)
+      }
+      :set_own_field(name, value) => visited.set_field(id, name, value)
+    }
+  }
+}
+
+// An answer depends on the operations' names and fields, and not on their ids.
+proof fn ids_are_ignored(filter: Filter, a: Context, b: Context, site: Site, now: Moment) {
+  require a.operations.size == b.operations.size
+  require every at, operation in a.operations {
+    b.operations[at].name == operation.name and b.operations[at].fields == operation.fields
+  }
+
+  claim filter.check(site, a, now) == filter.check(site, b, now)
+
+  prove every rule in filter.rules() {
+    rule.directive.is_in_scope(a.operations) == rule.directive.is_in_scope(b.operations)
+  }
+}
+
+fn skipping(own: Int, at: Size) -> Int {
+  if at < own { at } else { at + 1 }
+}
+
+// Whether the two are inside the same operations, except that `visited` has `id` at position `own`.
+spec fn has_one_more(visited: Context, untouched: Context, id: OperationId, own: Int) -> Bool {
+  visited.operations.size == untouched.operations.size + 1
+    and 0 <= own < visited.operations.size
+    and visited.operations[own].id == id
+    and every at, operation in untouched.operations {
+      twin = visited.operations[if at < own { at } else { at + 1 }]
+      twin.name == operation.name and twin.fields == operation.fields
+    }
 }
 
 // Leaving an operation doesn't change an answer whose directive still has what it asks for.
