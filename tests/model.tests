@@ -18,10 +18,17 @@ table Name | text: Str {
   job      | "job"
 }
 
-type Fields = bare | acme | europe | both
+table Pair | key: Str   | value: Str {
+  acme     | "customer" | "acme"
+  bolt     | "customer" | "bolt"
+  europe   | "region"   | "eu"
+}
+
+// These may be in any order, repeat a field, or give it two values.
+type Pairs = List<Pair> where it.size <= 3
 type Second = Int where 0 <= it <= 3
 
-data Scope { name: Name, fields: Fields }
+data Scope { name: Name, pairs: Pairs }
 data Setting { component: Component, scope: Scope, verbosity: Verbosity, expires: Second? }
 data Place { component: Component, level: Level }
 
@@ -30,23 +37,16 @@ type Model = List<(DirectiveId, Setting)>
 
 const default_level = Verbosity.info
 
-fn pairs(fields: Fields) -> List<Field> {
-  match fields {
-    :bare => []
-    :acme => [("customer", "acme")]
-    :europe => [("region", "eu")]
-    :both => [("region", "eu"), ("customer", "acme")]
-  }
-}
+fn fields_of(scope: Scope) -> List<Field> { scope.pairs.map(pair => (pair.key, pair.value)) }
 
 fn applies(setting: Setting, place: Place, scopes: [Scope], now: Int) -> Bool {
   wanted = setting.scope
   is_covered = setting.component == :root
     or setting.component == place.component
     or (setting.component == :db and place.component == :pool)
-  is_inside = wanted == Scope { name: :unnamed, fields: :bare } or scopes.any(scope => {
+  is_inside = (wanted.name == :unnamed and wanted.pairs.is_empty()) or scopes.any(scope => {
     (wanted.name == :unnamed or wanted.name == scope.name)
-      and (wanted.fields == :bare or scope.fields == :both or wanted.fields == scope.fields)
+      and wanted.pairs.all(pair => scope.pairs.has(pair))
   })
 
   is_covered and is_inside and now < (setting.expires else Int.max_value())
@@ -57,13 +57,24 @@ fn decide(model: Model, place: Place, scopes: [Scope], now: Int) -> Decision {
   var matching = model.filter(((_, setting)) => applies(setting, place, scopes, now))
   matching.sort_by(((_, setting)) => setting.component.text.size)
   matching.sort_by(((_, setting)) => setting.scope.name != :unnamed)
-  matching.sort_by(((_, setting)) => pairs(setting.scope.fields).size)
+  matching.sort_by(((_, setting)) => Pair.all.count(pair => setting.scope.pairs.has(pair)))
   matching.sort_by(((_, setting)) => setting.expires is not none)
 
   // Verbosity has `off` before the levels.
   verbosity = matching.last()?.1.verbosity else default_level
   Decision { is_enabled: Int(place.level) < Int(verbosity), directive: matching.last()?.0 }
 }
+
+const pair_sets: List<Pairs> = [
+  [],
+  [:acme],
+  [:bolt],
+  [:europe],
+  [:acme, :bolt],
+  [:acme, :europe],
+  [:bolt, :europe],
+  [:acme, :bolt, :europe],
+]
 
 // Tries every time with no operation and with each single one. Deeper contexts are left to the
 // steps, which check each cached answer where they stand.
@@ -72,8 +83,8 @@ fn classify(model: Model, place: Place) -> Classification {
   for now in -1..=3 {
     answers.add(decide(model, place, [], now).is_enabled)
     for name in Name.all {
-      for fields in Fields.all {
-        answers.add(decide(model, place, [Scope { name, fields }], now).is_enabled)
+      for pairs in pair_sets {
+        answers.add(decide(model, place, [Scope { name, pairs }], now).is_enabled)
       }
     }
   }
@@ -85,7 +96,7 @@ fn directive_of(setting: Setting) -> Directive {
   Directive {
     component: setting.component.text,
     operation: setting.scope.name.text,
-    fields: pairs(setting.scope.fields),
+    fields: fields_of(setting.scope),
     level: setting.verbosity,
     expires: setting.expires.map(second => Moment.from_seconds(second)),
   }
@@ -93,23 +104,43 @@ fn directive_of(setting: Setting) -> Directive {
 
 fn site_of(place: Place) -> Site { Site { component: place.component.text, level: place.level } }
 
-// A number picks one of the directives or operations that are there.
+type Pick = Int where 0 <= it <= 7
+type Follower = first | second | third
+
+// A Pick chooses among all the directives or operations so far, including those that have gone.
 type Step =
   | add(Setting)
-  | remove(u8)
+  | remove(Pick)
   | remove_expired(Second)
   | register(Place)
-  | enter(Scope)
-  | leave(u8)
-  | catch_up
+  | catch_up(Follower)
+  | act(Action)
+  | inside(Scope, Actions, Ending)
 
-// A registered site, as a cache outside the Filter sees it.
-data Cached {
-  id: SiteId,
-  place: Place,
-  latest: Classification,
-  held: Classification?,
-  is_due: Bool,
+type Action = enter(Scope) | leave(Pick) | set_field(Pick, Pair)
+type Actions = List<Action> where it.size <= 3
+type Ending = success | failure
+
+data Registered { id: SiteId, place: Place, classification: Classification }
+
+// `scope` is none once the operation has been left.
+data Entered { id: OperationId, scope: Scope? }
+
+// A cache outside the Filter. `due` has the indexes that the model expects to be listed for it.
+data Cache {
+  seen: Revision = Revision.start(),
+  held: Map<Int, Classification> = Map(),
+  due: Set<Int> = Set(),
+}
+
+// The Filter beside its model, and the model of one task's Context.
+data World {
+  filter: Filter = Filter.new(default_level),
+  model: Model = [],
+  added: List<DirectiveId> = [],
+  sites: List<Registered> = [],
+  caches: List<Cache> = [Cache {}, Cache {}, Cache {}],
+  entered: List<Entered> = [],
 }
 
 test "the package agrees with the model" (
@@ -117,62 +148,122 @@ test "the package agrees with the model" (
   first_place: Place,
   steps: List<Step>,
 ) {
-  var filter = Filter.new(default_level), context = Context.new(), seen = Revision.start()
-  var model: Model = [], entered = List<(OperationId, Scope)>(), cache = List<Cached>()
-  opening: List<Step> = [:register(first_place), :catch_up]
+  var world = World {}, context = Context.new()
+  opening: List<Step> = [:register(first_place), :catch_up(:first), :catch_up(:second)]
   for step in opening + settings.map(setting => Step.add(setting)) + steps {
-    match step {
-      :add(setting) => model.push((filter.add(directive_of(setting)), setting))
-      :remove(pick) => if not model.is_empty() {
-        expect filter.remove(model.remove(Int(pick) % model.size).0)
-      }
-      :remove_expired(now) => {
-        _ = filter.remove_expired(Moment.from_seconds(now))
-        model.retain(((_, setting)) => now < (setting.expires else Int.max_value()))
-      }
-      :register(place) => {
-        id = filter.register(site_of(place))
-        cache.push(Cached { id, place, latest: classify(model, place), held: none, is_due: true })
-      }
-      :enter(scope) => entered.push((context.enter(scope.name.text, pairs(scope.fields)), scope))
-      :leave(pick) => if not entered.is_empty() {
-        context.leave(entered.remove(Int(pick) % entered.size).0)
-      }
-      :catch_up => {
-        listing = filter.sites_to_reconsider(seen)
-        seen = listing.revision
-        for id in listing.sites { cache[id.index].held = filter.classification(id) }
-        for edit cached in cache { cached.is_due = false }
-      }
-    }
-
-    for edit cached in cache {
-      latest = classify(model, cached.place)
-      if latest != cached.latest { cached.is_due = true }
-      cached.latest = latest
-      expect filter.classification(cached.id) == latest
-      expect_same_answers(filter, context, model, entered.map(entry => entry.1), cached)
-    }
-
-    expect filter.sites_to_reconsider(seen).sites
-      == cache.filter(cached => cached.is_due).map(cached => cached.id)
+    world.take_step(edit context, step)
+    world.expect_agreement(context)
   }
 }
 
-fn expect_same_answers(
-  filter: Filter,
-  context: Context,
-  model: Model,
-  scopes: [Scope],
-  cached: Cached,
-) {
-  for second in -1..=3 {
-    now = Moment.from_seconds(second)
-    expected = decide(model, cached.place, scopes, second)
-    expect filter.check(site_of(cached.place), context, now) == expected
-    expect filter.is_enabled(cached.id, context, now) == expected.is_enabled
-    if not cached.is_due and cached.held != :conditional {
-      expect cached.held == if expected.is_enabled { :always } else { :never }
+data WorkFailed {}
+
+fn World.take_step(edit self, edit context: Context, step: Step) {
+  match step {
+    :add(setting) => {
+      id = @filter.add(directive_of(setting))
+      expect not @added.has(id)
+      @added.push(id)
+      @model.push((id, setting))
+      @reclassify()
+    }
+    :remove(pick) => if not @added.is_empty() {
+      id = @added[pick % @added.size]
+      expect @filter.remove(id) == @model.any(entry => entry.0 == id)
+      @model.retain(entry => entry.0 != id)
+      @reclassify()
+    }
+    :remove_expired(now) => {
+      _ = @filter.remove_expired(Moment.from_seconds(now))
+      @model.retain(((_, setting)) => now < (setting.expires else Int.max_value()))
+      @reclassify()
+    }
+    :register(place) => {
+      for edit cache in @caches { cache.due.add(@sites.size) }
+      id = @filter.register(site_of(place))
+      @sites.push(Registered { id, place, classification: classify(@model, place) })
+    }
+    :catch_up(follower) => {
+      edit cache = @caches[Int(follower)]
+      listing = @filter.sites_to_reconsider(cache.seen)
+      for id in listing.sites { cache.held[id.index] = @filter.classification(id) }
+      cache.seen = listing.revision
+      cache.due.clear()
+    }
+    :act(action) => @act(edit context, action)
+    :inside(scope, actions, ending) => {
+      at = @entered.size
+      ended: Ending = context.inside(scope.name.text, fields_of(scope), (edit inner, id) => {
+        @entered.push(Entered { id, scope })
+        @expect_agreement(inner)
+        for action in actions {
+          @act(edit inner, action)
+          @expect_agreement(inner)
+        }
+
+        if ending == :failure { fail WorkFailed {} }
+        Ending.success
+      }) catch _ {
+        :failure
+      }
+
+      expect ended == ending
+      @entered[at].scope = none
+    }
+  }
+}
+
+fn World.act(edit self, edit context: Context, action: Action) {
+  match action {
+    :enter(scope) =>
+      @entered.push(Entered { id: context.enter(scope.name.text, fields_of(scope)), scope })
+    :leave(pick) => if not @entered.is_empty() {
+      edit entered = @entered[pick % @entered.size]
+      context.leave(entered.id)
+      entered.scope = none
+    }
+    :set_field(pick, pair) => if not @entered.is_empty() {
+      edit entered = @entered[pick % @entered.size]
+      context.set_field(entered.id, pair.key, pair.value)
+      if entered.scope is some(scope) {
+        others = Pair.all.filter(other => scope.pairs.has(other) and other.key != pair.key)
+        entered.scope = Scope { name: scope.name, pairs: others + [pair] }
+      }
+    }
+  }
+}
+
+fn World.reclassify(edit self) {
+  for index, edit site in @sites {
+    latest = classify(@model, site.place)
+    if latest == site.classification { continue }
+    site.classification = latest
+    for edit cache in @caches { cache.due.add(index) }
+  }
+}
+
+fn World.expect_agreement(self, context: Context) {
+  expect @filter.rules().map(rule => (rule.id, rule.directive))
+    == @model.map(((id, setting)) => (id, directive_of(setting)))
+  expect @filter.next_expiry()
+    == @model.filter_map(entry => entry.1.expires).min().map(due => Moment.from_seconds(due))
+  for cache in @caches {
+    expect @filter.sites_to_reconsider(cache.seen).sites
+      == cache.due.keys().sorted().map(index => @sites[index].id)
+  }
+
+  scopes = @entered.filter_map(entered => entered.scope)
+  for index, site in @sites {
+    expect @filter.classification(site.id) == site.classification
+    for second in -1..=3 {
+      now = Moment.from_seconds(second)
+      expected = decide(@model, site.place, scopes, second)
+      expect @filter.check(site_of(site.place), context, now) == expected
+      expect @filter.is_enabled(site.id, context, now) == expected.is_enabled
+      for cache in @caches {
+        if cache.due.has(index) or cache.held.get(index) == :conditional { continue }
+        expect cache.held.get(index) == if expected.is_enabled { :always } else { :never }
+      }
     }
   }
 }
