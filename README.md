@@ -93,10 +93,13 @@ figures in brackets are for overrides that each cover every site.
 
 | Overrides | An always or never site | A conditional site | Adding an override |
 |-:|-:|-:|-:|
-| 10 | 4 ns | 70 ns (200 ns) | 0.07 ms (0.8 ms) |
-| 1,000 | 4 ns | 3 µs (12 µs) | 0.2 ms (30 ms) |
+| 10 | 4 ns | 70 ns (200 ns) | 0.05 ms (0.3 ms) |
+| 1,000 | 4 ns | 3 µs (12 µs) | 0.2 ms (15 ms) |
 
-A full check looks at every directive, so remove the ones that you've replaced.
+A full check looks at every directive, and a change does that again for each site that it covers. So
+adding n directives one after another takes time in proportion to n². A directive that a newer one
+hides costs as much as any other, so remove the ones that you've replaced. With 100 sites, turning
+detail on and then off again for 100 customers takes 0.02 s in all, and for 400 it takes 0.3 s.
 
 ## What's proved
 - After any changes, a site that was classified as always or never agrees with the full check in

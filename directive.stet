@@ -59,6 +59,16 @@ pub fn Directive.is_in_scope(self, operations: [Operation]) -> Bool {
   not @is_scoped() or operations.any(operation => @selects(operation.name, operation.fields))
 }
 
+// Whether the two ask for the same operation and fields, and are both overrides or both standing.
+pub fn Directive.has_same_scope(self, other: Directive) -> Bool {
+  claim result == same_scope(self, other)
+
+  (@expires is none) == (other.expires is none)
+    and @operation == other.operation
+    and @fields.all(field => other.fields.has(field))
+    and other.fields.all(field => @fields.has(field))
+}
+
 pub fn Directive.has_expired(self, now: Moment) -> Bool {
   claim result == (@expires is some(expiry) and now >= expiry)
 
@@ -93,7 +103,14 @@ fn count_distinct(fields: [Field]) -> Int {
   count
 }
 
-// Only used by claims.
+// These definitions are only used by claims.
+
+pub spec fn same_scope(a: Directive, b: Directive) -> Bool {
+  (a.expires is none) == (b.expires is none)
+    and a.operation == b.operation
+    and every field: Field { a.fields.has(field) == b.fields.has(field) }
+}
+
 pub spec fn without_repeats(fields: [Field]) -> [Field] {
   claim result.all_distinct(field => field)
   claim every field: Field { result.has(field) == fields.has(field) }

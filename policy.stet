@@ -1,9 +1,10 @@
 // A set of directives, and what they decide together. Nothing here is cached.
 
-part classifying
+part classifying, lineup, proofs/exposed
 
-import ./context { Context, Operation }
-import ./directive { Directive, without_repeats }
+import cost
+import ./context { Context, Field, Operation }
+import ./directive { Directive, same_scope, without_repeats }
 import ./level { Level, Verbosity }
 
 // A place in a program that emits events.
@@ -22,7 +23,9 @@ pub type Policy {
   pub readonly default_level: Verbosity,
   pub readonly rules: List<Rule>,
   pub readonly next_id: Int,
+  lineup: Lineup,
 }
+  claim every rule: Rule { @lineup.has(rule) == @rules.has(rule) }
   claim every rule in @rules { Int(rule.id) < @next_id }
   claim every a in @rules {
     every b in @rules {
@@ -33,7 +36,7 @@ pub type Policy {
 pub fn Policy.new(default_level: Verbosity) -> Policy {
   claim result.default_level == default_level and result.rules.is_empty()
 
-  Policy { default_level, rules: [], next_id: 1 }
+  Policy { default_level, rules: [], next_id: 1, lineup: Lineup { slots: [] } }
 }
 
 pub fn Policy.add(edit self, take directive: Directive) -> DirectiveId {
@@ -43,6 +46,7 @@ pub fn Policy.add(edit self, take directive: Directive) -> DirectiveId {
 
   id = DirectiveId(@next_id)
   @next_id += 1
+  @lineup.add(Rule { id, directive })
   @rules.push(Rule { id, directive })
   id
 }
@@ -55,6 +59,7 @@ pub fn Policy.remove_where(edit self, is_removed: pure fn(Rule) -> Bool) -> List
 
   removed = @rules.filter(rule => is_removed(rule))
   @rules.retain(rule => not is_removed(rule))
+  @lineup.remove_where(is_removed)
   removed
 }
 

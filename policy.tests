@@ -102,3 +102,31 @@ test "a directive that's hidden for all of its life doesn't make a site conditio
   expect classify([hidden, Directive { ..hidden, level: :info, expires: noon - 1us }])
     == :conditional
 }
+
+test "the order and the repeats of its fields don't keep a directive from being hidden" {
+  hidden = Directive { fields: [acme, europe], level: :debug }
+  expect classify([hidden, Directive { fields: [europe, acme, europe], level: :info }]) == :never
+}
+
+test "a longer component only hides a directive from the sites that it covers" {
+  quiet = Directive { ..debug_for_acme, level: :info }
+  expect classify([Directive { ..quiet, component: "db.pool" }, debug_for_acme]) == :never
+  expect classify([Directive { ..quiet, component: "db.query" }, debug_for_acme]) == :conditional
+}
+
+test "a directive isn't hidden by one that asks for more or less, or by an override" {
+  rival = each(
+    Directive { component: "db.pool", level: :off },
+    Directive { fields: [acme, europe], level: :off },
+    Directive { operation: "request", fields: [acme], level: :off },
+    Directive { ..debug_for_acme, level: :off, expires: end_of_time },
+  )
+
+  expect classify([debug_for_acme, rival]) == :conditional
+}
+
+test "removing a directive uncovers the one that it hid" {
+  var policy = policy_of([debug_for_acme, Directive { ..debug_for_acme, level: :info }])
+  _ = policy.remove_where(rule => rule.id == DirectiveId(2))
+  expect policy.classify(Site { component: "db", level: :debug }) == :conditional
+}

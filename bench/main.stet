@@ -46,6 +46,23 @@ fn measure(override_count: Int, is_global: Bool) {
   Console.print("  µs for a cached site {cached}, and a conditional one {checked} ({enabled} on)")
 }
 
+// Turns detail on and then off again, so that the newer directive of each pair hides the older one.
+fn measure_hidden(pair_count: Int, what: Str, scope_of: fn(Int) -> Text) {
+  now = Clock.now()
+  var filter = Filter.new(:info)
+  for index in 0..100 {
+    _ = filter.register(Site { component: "db.part{index}", level: :debug })
+  }
+
+  add = micros_each(2 * pair_count, index => {
+    text = "db={if index % 2 == 0 { "debug" } else { "info" }} {scope_of(index / 2)}"
+    directives = verbosity.parse(text, now) catch error { panic("{error}") }
+    _ = filter.add(directives[0])
+  })
+
+  Console.print("{pair_count} hidden directives, {what}, and 100 sites: µs to add one {add}")
+}
+
 fn measure_context() {
   var context = Context.new()
   visit = micros_each(1_000_000, index => {
@@ -60,5 +77,10 @@ fn main() {
   for override_count in [10, 100, 1000] {
     measure(override_count, false)
     measure(override_count, true)
+  }
+
+  for pair_count in [100, 200, 400] {
+    measure_hidden(pair_count, "one for each customer", index => "where customer=c{index}")
+    measure_hidden(pair_count, "all for one operation", _ => "in request")
   }
 }
