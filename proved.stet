@@ -2,8 +2,8 @@
 // and its claim says what they see. This file is only here for its proofs.
 
 import ./verbosity {
-  Context, Decision, Directive, DirectiveId, Field, Filter, Operation, OperationId, Rule, Site,
-  SiteId,
+  Context, Decision, Directive, DirectiveId, Field, Filter, Operation, OperationId, Revision, Rule,
+  Site, SiteId,
 }
 
 pub type Change = add(Directive) | remove(DirectiveId) | remove_expired(Moment) | register(Site)
@@ -46,6 +46,30 @@ pub fn cached_answer_holds_until_listed(
     :never => not filter.check(site, context, now).is_enabled
     :conditional => true
   }
+}
+
+// A cache that starts from `Revision.start()` hears of every site, whenever it was registered.
+pub proof fn new_cache_misses_no_site(filter: Filter, id: SiteId) {
+  require filter.is_registered(id)
+
+  claim filter.has_reached(Revision.start())
+  claim filter.sites_to_reconsider(Revision.start()).sites.has(id)
+}
+
+// A cache that's under way hears of a new site, whatever changes follow.
+pub fn new_site_is_listed(edit filter: Filter, site: Site, changes: [Change]) -> Bool {
+  claim result
+
+  seen = filter.revision
+  id = filter.register(site)
+  for change in changes {
+    invariant filter.is_registered(id) and filter.has_reached(seen)
+    invariant filter.has_changed(id.index, seen)
+
+    apply(edit filter, change)
+  }
+
+  filter.sites_to_reconsider(seen).sites.has(id)
 }
 
 // What a task may do while it's inside an operation. A number picks one of the other operations,
@@ -268,8 +292,8 @@ pub fn cleaning_up_changes_nothing(
   filter.check(site, context, now) == before
 }
 
-// A new directive changes no answer for another component, operation or field value, or after its
-// expiry.
+// Adding a directive, and removing it again, changes no answer for another component, operation or
+// field value, or after its expiry.
 pub fn directive_leaves_others_alone(
   edit filter: Filter,
   directive: Directive,
@@ -277,17 +301,32 @@ pub fn directive_leaves_others_alone(
   context: Context,
   now: Moment,
 ) -> Bool {
-  require not site.component.starts_with(directive.component)
-    or (directive.operation != ""
-      and context.operations.all(each => each.name != directive.operation))
-    or directive.fields.any(field => context.operations.all(each => not each.fields.has(field)))
+  require is_another_component(directive.component, site.component)
+    or ((directive.operation != "" or not directive.fields.is_empty())
+      and context.operations.all(operation => is_another_operation(directive, operation)))
     or (directive.expires is some(expiry) and expiry <= now)
 
   claim result
 
   before = filter.check(site, context, now)
-  _ = filter.add(directive)
-  filter.check(site, context, now) == before
+  id = filter.add(directive)
+  during = filter.check(site, context, now)
+  _ = filter.remove(id)
+  during == before and filter.check(site, context, now) == before
+}
+
+// These two are written apart from the package's own matching. For "db", both "http" and "dbus" are
+// other components.
+fn is_another_component(prefix: Str, component: Str) -> Bool {
+  not component.starts_with(prefix)
+    or (0 < prefix.size < component.size
+      and prefix[prefix.size - 1] is not '.' | '/' | ':'
+      and component[prefix.size] is not '.' | '/' | ':')
+}
+
+fn is_another_operation(directive: Directive, operation: Operation) -> Bool {
+  (directive.operation != "" and directive.operation != operation.name)
+    or directive.fields.any(field => not operation.fields.has(field))
 }
 
 // No standing directive can keep an operator from getting the level that they asked for, anywhere

@@ -40,6 +40,7 @@ fn spell(word: Str) -> Text {
 // A duration counts from `now`.
 pub fn parse(text: Str, now: Moment) -> List<Directive> fails ParseError {
   claim terminates
+  claim never panics
 
   var scanner = scan.new(text), directives = List<Directive>()
   while not scanner.is_at_end() {
