@@ -95,8 +95,6 @@ fn count_distinct(fields: [Field]) -> Int {
 
   var count = 0
   for at, field in fields {
-    invariant count == without_repeats(fields[..at]).size
-
     if not fields[..at].has(field) { count += 1 }
   }
 

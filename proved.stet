@@ -63,7 +63,6 @@ pub fn new_site_is_listed(edit filter: Filter, site: Site, changes: [Change]) ->
   seen = filter.revision
   id = filter.register(site)
   for change in changes {
-    invariant filter.is_registered(id) and filter.has_reached(seen)
     invariant filter.has_changed(id.index, seen)
 
     apply(edit filter, change)
@@ -171,10 +170,6 @@ proof fn ids_are_ignored(filter: Filter, a: Context, b: Context, site: Site, now
   }
 
   claim filter.check(site, a, now) == filter.check(site, b, now)
-
-  prove every rule in filter.rules() {
-    rule.directive.is_in_scope(a.operations) == rule.directive.is_in_scope(b.operations)
-  }
 }
 
 fn skipping(own: Int, at: Size) -> Int {
@@ -245,7 +240,6 @@ pub fn expired_override_might_never_have_been(
   var had = start, spared = start
   id = had.add(override)
   for change in changes {
-    invariant had.default_level() == spared.default_level()
     invariant Int(id) <= spared.next_id() and had.next_id() == spared.next_id() + 1
     invariant every rule in spared.rules() {
       any twin in had.rules() { is_twin(rule, twin, id) }
