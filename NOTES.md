@@ -19,13 +19,14 @@
 1. If I was told that a site is always or never enabled, a full check says the same, in every
    context and at every time, until that site is listed for reconsideration.
 2. Leaving an operation removes exactly the detail that it enabled. Every answer is then what it
-   would be if I had never entered it.
-3. Once an override has expired, every answer is what it would be without that override, whether or
-   not I've cleaned it up.
+   would be if I had never entered it, whatever else I did in between.
+3. Once an override has expired, every answer is what it would be if I had never added it, whether
+   or not I've cleaned it up.
 4. A directive for one component, operation or customer changes nothing for any other.
 5. The directive that I'm told decided an event does match it, and no matching directive outranks it.
 6. A site is only conditional if its answer really can vary, and is only listed if its
    classification changed.
+7. Directives that newer ones hide slow a change down no more than any others do.
 
 ## Other rules
 - An override stops applying at the very moment of its expiry. One that has already expired can be

@@ -102,21 +102,45 @@ hides costs as much as any other, so remove the ones that you've replaced. With 
 detail on and then off again for 100 customers takes 0.02 s in all, and for 400 it takes 0.3 s.
 
 ## What's proved
+Caching:
 - After any changes, a site that was classified as always or never agrees with the full check in
   every context and at every time, unless it's listed for reconsideration.
-- A site is conditional only if its answer can vary, and is listed only if it's new or was
-  reclassified. `is_enabled` always agrees with `check`.
-- `leave` removes just its own operation. Entering and leaving one gives the answers of a context
-  that never entered it, and an answer whose directive is still in scope doesn't change.
-- From an override's expiry on, every answer is the same with it as without it.
-- A new directive changes no answer for a component that doesn't start with its prefix, or where no
-  operation has its name or one of its fields.
-- The directive that `check` names applies to the event, and no other that applies outranks it. A
-  debug override takes effect in its component and operation, whatever the standing directives say.
-- `parse` never loops forever.
+- A site is conditional only if its answer can vary, and is listed just if it's new or was
+  reclassified. A new cache hears of every site. `is_enabled` always agrees with `check`.
 
-The promises that span several calls are in proved.stet.
+Deciding:
+- The directive that `check` names applies to the event, comes first by the three steps above, and
+  gives the answer by the order of the levels above. If none applies, the default gives it.
+- A lone override takes effect in its component and operation, whatever the standing directives say.
+- A component's errors are enabled wherever any of its other events are.
+- Adding a directive, or removing it again, changes no answer for another component, or where no one
+  operation has its name and all its fields.
 
-These are only tested: the rest of the order of precedence, the order of the levels, what directives
-parse to and print as, `inside` and `next_expiry`. The package is also compared with a slow model,
-and run with tasks that share a Filter.
+Leaving:
+- After you leave an operation, every answer is that of a context which never entered it, whatever
+  other operations you entered or left and whatever fields you set in between.
+- The same holds after `inside`, whether its work returns or fails. The work runs once, inside the
+  operation. This is proved for work that makes those calls, and returns an Int.
+- `leave` removes just the operation with that id, and an answer whose directive is still in scope
+  doesn't change.
+
+Expiry:
+- From an override's expiry on, the answer and the deciding directive are those of a Filter that got
+  all the same changes, but never that override. Only the later directives' ids differ, by one.
+- Removing an expired override changes no answer from its expiry on. `remove_expired` has something
+  to remove just when `next_expiry` has come, and `directive` finds just the directive with that id.
+
+`parse` never panics or loops forever. The pass that finds hidden directives takes linear time.
+
+The promises that span several calls are in proved.stet. They're about calls that return, and take
+the claims of Stet's own libraries as given.
+
+### What's only tested, or checked at run time
+- What directives parse to and print as is only tested.
+- That a Context ignores another's id is only tested. It rests on a 64-bit hash of the name and
+  fields, which guards against accidents and not against an attacker.
+- The cost of a whole change is only tested: test/hidden_cost.stet fails if hidden directives make
+  one five times slower. Nothing checks the figures under Speed.
+- Tests compare the package with a slow model that has three caches, and run it with tasks that
+  share a Filter. They're all that checks that a listing is in order, with no site twice.
+- A site id or a revision that a Filter hasn't reached is caught at run time, by a panic.
