@@ -130,7 +130,7 @@ Expiry:
 - Removing an expired override changes no answer from its expiry on. `remove_expired` has something
   to remove just when `next_expiry` has come, and `directive` finds just the directive with that id.
 
-`parse` never panics or loops forever. The pass that finds hidden directives takes linear time.
+`parse` never panics or loops forever.
 
 The promises that span several calls are in proved.stet. They're about calls that return, and take
 the claims of Stet's own libraries as given.
@@ -139,7 +139,7 @@ the claims of Stet's own libraries as given.
 - What directives parse to and print as is only tested.
 - That a Context ignores another's id is only tested. It rests on a 64-bit hash of the name and
   fields, which guards against accidents and not against an attacker.
-- The cost of a whole change is only tested: test/hidden_cost.stet fails if hidden directives make
+- The cost of a change is only tested: test/hidden_cost.stet fails if hidden directives make
   one five times slower. Nothing checks the figures under Speed.
 - Tests compare the package with a slow model that has three caches, and run it with tasks that
   share a Filter. They're all that checks that a listing is in order, with no site twice.

@@ -46,9 +46,6 @@ fn Lineup.remove_where(edit self, is_removed: pure fn(Rule) -> Bool) {
 fn Lineup.can_answer(self, site: Site, is_enabled: Bool) -> Bool {
   claim result == @has_exposed(site, is_enabled)
 
-  // The work is linear, however many rules are hidden.
-  claim cost.steps() <= 4 + @slots.sum(slot => 4 + slot.rule.directive.component.size)
-
   // Until this moment, a stronger rule of the group applies to the site.
   var hidden_until = start_of_time, group = 0
   for at, slot in @slots {

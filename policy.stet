@@ -2,7 +2,6 @@
 
 part classifying, lineup, proofs/exposed
 
-import cost
 import ./context { Context, Field, Operation }
 import ./directive { Directive, same_scope, without_repeats }
 import ./level { Level, Verbosity }
