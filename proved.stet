@@ -302,10 +302,14 @@ pub fn directive_leaves_others_alone(
 
   claim result
 
+  spec rules = copy filter.rules()
   before = filter.check(site, context, now)
   id = filter.add(directive)
   during = filter.check(site, context, now)
   _ = filter.remove(id)
+
+  // The directive had no say, and the rules are as they were. Without this the search is long.
+  prove not directive.applies(site.component, context.operations, now) and filter.rules() == rules
   during == before and filter.check(site, context, now) == before
 }
 
