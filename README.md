@@ -123,6 +123,7 @@ Leaving:
   operation. This is proved for work that makes those calls, and returns an Int.
 - `leave` removes just the operation with that id, and an answer whose directive is still in scope
   doesn't change.
+- Once an operation is left, its id can't end or change any later one in that Context.
 
 Expiry:
 - From an override's expiry on, the answer and the deciding directive are those of a Filter that got

@@ -17,7 +17,6 @@ pub data Operation { id: OperationId, name: Text, fields: List<Field> }
 
 // Each task keeps its own. To start a task inside the current operations, give it a copy.
 pub type Context { pub readonly operations: List<Operation>, next_number: Int }
-  // An id is never used again, so leaving an operation twice can't end a later one.
   claim every operation in @operations { operation.id.number < @next_number }
   claim @operations.all_distinct(operation => operation.id)
 
@@ -95,4 +94,9 @@ pub fn Context.set_field(edit self, id: OperationId, name: Str, value: Str) {
     operation.fields.retain(field => field.0 != name)
     operation.fields.push((name, value))
   }
+}
+
+// Whether the id's operation has been left, and its number is used up. Only claims use this.
+pub spec fn Context.has_left(self, id: OperationId) -> Bool {
+  id.number < @next_number and every operation in @operations { operation.id != id }
 }

@@ -187,6 +187,38 @@ spec fn has_one_more(visited: Context, untouched: Context, id: OperationId, own:
     }
 }
 
+// An id is never used again. So whatever a task does after it leaves an operation, that id can't
+// end or change another.
+pub fn id_is_harmless_once_left(
+  edit context: Context,
+  id: OperationId,
+  actions: [Action],
+  field: Field,
+) -> Bool {
+  require context.operations.any(operation => operation.id == id)
+
+  claim result
+
+  context.leave(id)
+  for action in actions {
+    invariant context.has_left(id)
+
+    match action {
+      :enter(name, fields) => _ = context.enter(name, fields)
+      :leave(at) => if at < context.operations.size { context.leave(context.operations[at].id) }
+      :set_field(at, name, value) => if at < context.operations.size {
+        context.set_field(context.operations[at].id, name, value)
+      }
+      :set_own_field(name, value) => context.set_field(id, name, value)
+    }
+  }
+
+  before = copy context.operations
+  context.set_field(id, field.0, field.1)
+  context.leave(id)
+  context.operations == before
+}
+
 // Leaving an operation doesn't change an answer whose directive still has what it asks for.
 pub fn leaving_keeps_other_detail(
   filter: Filter,
