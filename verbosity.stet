@@ -29,6 +29,9 @@ pub type Verbosity = levels.Verbosity
 // Reads directives as an operator types them, as in
 // "info; db=debug in request where customer=acme for 10m". A duration counts from `now`.
 pub fn parse(text: Str, now: Moment) -> List<Directive> fails ParseError {
+  claim terminates
+  claim never panics
+
   directives.parse(text, now)
 }
 
