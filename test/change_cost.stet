@@ -1,9 +1,12 @@
 // Checks that a change costs about the same, however many directives there already are.
-import verbosity { Filter, Site, Level }
+//
+// Each workload is timed among 2,000 directives and among a few, so the machine's speed doesn't
+// matter.
+import verbosity { Filter, Level, ParseError, Site }
 
 const noon = Moment.from_seconds(1_800_000_000)
 const site_count = 10_000
-const customer_count = 2_000
+const directive_count = 2_000
 const max_slowdown = 5
 
 fn register_sites(edit filter: Filter) {
@@ -18,7 +21,7 @@ fn register_sites(edit filter: Filter) {
 fn time_loading(pile_up: Bool, limit: Duration) -> Duration {
   var filter = Filter.new(:info), spent = 0s
   register_sites(edit filter)
-  for index in 0..customer_count {
+  for index in 0..directive_count {
     directive = verbosity.parse("debug where customer=c{index}", noon)[0]
     start = Clock.monotonic()
     id = filter.add(directive)
@@ -30,18 +33,81 @@ fn time_loading(pile_up: Bool, limit: Duration) -> Duration {
   spent
 }
 
-// A busy machine can slow one run, but a real slowdown shows in all three.
-fn loading_keeps_pace() -> Bool {
-  for _ in 0..3 {
-    alone = time_loading(false, 1h)
-    together = time_loading(true, alone * max_slowdown)
-    Console.print("loading: {together} together, and {alone} each alone")
-    if together <= alone * max_slowdown { return true }
+// The directives that are there already.
+type Crowd = customers | operations | overrides | hidden_pairs | replaced_levels | late_silence
+
+fn line_of(crowd: Crowd, index: Int) -> Text {
+  match crowd {
+    :customers => "debug where customer=c{index}"
+    :operations => "service{index % 100}=trace in job{index}"
+    :overrides => "debug in request where customer=c{index} for {index + 1}h"
+    :hidden_pairs => "{if index % 2 == 0 { "debug" } else { "info" }} where customer=c{index / 2}"
+    :replaced_levels => if index % 2 == 0 { "debug" } else { "info" }
+    :late_silence => if index > 0 { "info where customer=c{index}" } else { "off in health_check" }
+  }
+}
+
+// Each of these covers every site. It's added, and then expires or is removed.
+const changes: List<Text> = [
+  "trace where customer=new",
+  "off in backup",
+  "trace in request for 1m",
+  "debug where customer=new; info where customer=new",
+  "trace",
+]
+
+fn crowded(crowd: Crowd, size: Int) -> Filter {
+  var filter = Filter.new(:info)
+  for index in reverse 0..size {
+    _ = filter.add(verbosity.parse(line_of(crowd, index), noon)[0])
   }
 
+  register_sites(edit filter)
+  filter
+}
+
+fn time_changing(edit filter: Filter, change: Str, limit: Duration) -> Duration {
+  directives = verbosity.parse(change, noon)
+  start = Clock.monotonic()
+  for _ in 0..20 {
+    ids = directives.map(directive => filter.add(directive))
+    _ = filter.remove_expired(noon + 1m)
+    for id in ids { _ = filter.remove(id) }
+    if Clock.monotonic() - start > limit { break }
+  }
+
+  Clock.monotonic() - start
+}
+
+// `time` runs a workload among many directives or among few, and may give up at a limit. A busy
+// machine can slow one run, but a real slowdown shows in all five.
+fn keeps_pace(what: Str, time: fn(Bool, Duration) -> Duration fails ParseError) -> Bool {
+  for _ in 0..5 {
+    few = time(false, 1h)
+    many = time(true, few * max_slowdown)
+    if many <= few * max_slowdown {
+      Console.print("{what}: {many} among many directives, and {few} among few")
+      return true
+    }
+  }
+
+  Console.print("{what}: more than {max_slowdown} times slower among many directives")
   false
 }
 
 fn main() -> u8 {
-  if loading_keeps_pace() { 0 } else { 1 }
+  var is_steady = keeps_pace("loading", (is_crowded, limit) => time_loading(is_crowded, limit))
+  for crowd in Crowd.all {
+    var few = crowded(crowd, 2), many = crowded(crowd, directive_count)
+    for change in changes {
+      kept_pace = keeps_pace("{crowd}, then {change}", (is_crowded, limit) => {
+        edit filter = if is_crowded { many } else { few }
+        time_changing(edit filter, change, limit)
+      })
+
+      is_steady = is_steady and kept_pace
+    }
+  }
+
+  if is_steady { 0 } else { 1 }
 }
