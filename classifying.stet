@@ -1,8 +1,7 @@
 // Works out whether a site's answer can vary with the context or the time.
 //
-// The baseline is the answer where only the unscoped standing directives apply. The site is
-// conditional just if a directive that isn't hidden gives the other answer. That takes one pass
-// over the directives, however many of them are hidden.
+// It can be given an answer just if a rule that isn't hidden gives it, counting the default as a
+// rule. That takes one pass over the directives for each answer, however many of them are hidden.
 
 part of policy
 
@@ -17,16 +16,23 @@ pub fn Policy.classify(self, site: Site) -> Classification {
   claim (result is :always) == @is_constant(site, true)
   claim (result is :never) == @is_constant(site, false)
 
-  baseline = @decide(site, Context.new().operations, end_of_time).is_enabled
   proof only_exposed_rules_decide(self, site)
   proof exposed_rules_decide(self, site)
+  @tally(site).classification()
+}
 
-  // The first test is much quicker, and settles most sites.
-  if @rules.any(rule => rule.allows(site) != baseline) and @lineup.can_answer(site, not baseline) {
-    return :conditional
+// How many of the lineup's groups can enable a site, and how many can disable it.
+pub type Tally { enabling: Int, disabling: Int }
+
+pub fn Policy.tally(self, site: Site) -> Tally {
+  Tally {
+    enabling: @lineup.groups.count(group => group.can_answer(site, true)),
+    disabling: @lineup.groups.count(group => group.can_answer(site, false)),
   }
+}
 
-  if baseline { :always } else { :never }
+pub fn Tally.classification(self) -> Classification {
+  if @enabling == 0 { :never } else if @disabling == 0 { :always } else { :conditional }
 }
 
 // Whether the full check gives this answer in every context and at every time.

@@ -24,8 +24,10 @@ pub type Policy {
   pub readonly next_id: Int,
   lineup: Lineup,
 }
-  claim every rule: Rule { @lineup.has(rule) == @rules.has(rule) }
-  claim every rule in @rules { Int(rule.id) < @next_id }
+  claim every rule: Rule {
+    @lineup.has(rule) == (@rules.has(rule) or rule == default_rule(@default_level))
+  }
+  claim @next_id > 0 and every rule in @rules { 0 < Int(rule.id) < @next_id }
   claim every a in @rules {
     every b in @rules {
       if a.id == b.id { a == b }
@@ -35,7 +37,15 @@ pub type Policy {
 pub fn Policy.new(default_level: Verbosity) -> Policy {
   claim result.default_level == default_level and result.rules.is_empty()
 
-  Policy { default_level, rules: [], next_id: 1, lineup: Lineup { slots: [] } }
+  lineup = Lineup { groups: [Group { rules: [default_rule(default_level)] }] }
+  Policy { default_level, rules: [], next_id: 1, lineup }
+}
+
+const default_id = DirectiveId(0)
+
+// In the lineup, the default is a rule that always applies, and that every other one outranks.
+fn default_rule(level: Verbosity) -> Rule {
+  Rule { id: default_id, directive: Directive { level } }
 }
 
 pub fn Policy.add(edit self, take directive: Directive) -> DirectiveId {
@@ -58,7 +68,7 @@ pub fn Policy.remove_where(edit self, is_removed: pure fn(Rule) -> Bool) -> List
 
   removed = @rules.filter(rule => is_removed(rule))
   @rules.retain(rule => not is_removed(rule))
-  @lineup.remove_where(is_removed)
+  @lineup.remove_where(rule => rule.id != default_id and is_removed(rule))
   removed
 }
 

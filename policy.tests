@@ -68,6 +68,12 @@ test "a removed directive's id isn't used again" {
   expect policy.add(Directive { level: :info }) == DirectiveId(2)
 }
 
+test "the default can't be removed" {
+  var policy = policy_of([Directive { level: :off }])
+  expect policy.remove_where(_ => true).size == 1
+  expect policy.classify(Site { component: "db", level: :warn }) == :always
+}
+
 // Classifies a debug event of db.pool.
 fn classify(directives: [Directive]) -> Classification {
   policy_of(directives).classify(Site { component: "db.pool", level: :debug })

@@ -2,16 +2,16 @@
 
 part of policy
 
-// Any answer but the baseline comes from an exposed rule.
+// Every answer comes from an exposed rule.
 proof fn only_exposed_rules_decide(policy: Policy, site: Site) {
-  spec baseline = policy.decide(site, [], end_of_time).is_enabled
+  claim policy.lineup.has_exposed(site, true) or policy.lineup.has_exposed(site, false)
+  claim policy.lineup.has_exposed(site, true) or policy.is_constant(site, false)
+  claim policy.lineup.has_exposed(site, false) or policy.is_constant(site, true)
 
-  claim policy.is_constant(site, baseline) or policy.lineup.has_exposed(site, not baseline)
-
-  if policy.lineup.has_exposed(site, not baseline) { return }
+  winner_is_exposed(policy, site, [], end_of_time)
   prove every context: Context {
     every now: Moment {
-      policy.decide(site, context.operations, now).is_enabled == baseline
+      policy.lineup.has_exposed(site, policy.decide(site, context.operations, now).is_enabled)
     }
   } by {
     winner_is_exposed(policy, site, context.operations, now)
@@ -19,39 +19,32 @@ proof fn only_exposed_rules_decide(policy: Policy, site: Site) {
 }
 
 proof fn winner_is_exposed(policy: Policy, site: Site, operations: [Operation], now: Moment) {
-  spec answer = policy.decide(site, operations, now).is_enabled
+  claim policy.lineup.has_exposed(site, policy.decide(site, operations, now).is_enabled)
 
-  claim answer == policy.decide(site, [], end_of_time).is_enabled
-    or policy.lineup.has_exposed(site, answer)
-
-  prove every rule in policy.rules {
-    if wins(rule, policy.rules, site, operations, now) {
-      policy.lineup.has(rule) and policy.lineup.is_exposed(rule, site)
-    }
-  }
-
-  // So if no rule applies here, the default also decides the baseline.
-  prove every rule in policy.rules {
-    if rule.directive.applies(site.component, [], end_of_time) {
-      rule.directive.applies(site.component, operations, now)
+  spec default = default_rule(policy.default_level)
+  prove policy.lineup.has(default)
+  prove every rule in policy.rules { policy.lineup.has(rule) and comes_first(rule, default) }
+  prove every group in policy.lineup.groups {
+    every rule in group.rules {
+      if wins(rule, policy.rules, site, operations, now) { group.is_exposed(rule, site) }
     }
   }
 }
 
 // Each exposed rule gives its answer somewhere.
 proof fn exposed_rules_decide(policy: Policy, site: Site) {
-  claim every slot in policy.lineup.slots {
-    if policy.lineup.is_exposed(slot.rule, site) {
-      not policy.is_constant(site, not slot.rule.allows(site))
+  claim every group in policy.lineup.groups {
+    every rule in group.rules {
+      if group.is_exposed(rule, site) { not policy.is_constant(site, not rule.allows(site)) }
     }
   } by {
-    exposed_rule_decides(policy, site, slot.rule)
+    exposed_rule_decides(policy, site, group, rule)
   }
 }
 
 // It wins at its last moment, inside nothing but what it asks for.
-proof fn exposed_rule_decides(policy: Policy, site: Site, rule: Rule) {
-  require policy.rules.has(rule) and policy.lineup.is_exposed(rule, site)
+proof fn exposed_rule_decides(policy: Policy, site: Site, group: Group, rule: Rule) {
+  require policy.lineup.groups.has(group) and group.rules.has(rule) and group.is_exposed(rule, site)
 
   claim not policy.is_constant(site, not rule.allows(site))
 
