@@ -27,6 +27,7 @@
 6. A site is only conditional if its answer really can vary, and is only listed if its
    classification changed.
 7. Directives that newer ones hide slow a change down no more than any others do.
+8. Directives for other operations or customers add nothing to what a change costs for each site.
 
 ## Other rules
 - An override stops applying at the very moment of its expiry. One that has already expired can be

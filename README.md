@@ -93,13 +93,15 @@ figures in brackets are for overrides that each cover every site.
 
 | Overrides | An always or never site | A conditional site | Adding an override |
 |-:|-:|-:|-:|
-| 10 | 4 ns | 70 ns (200 ns) | 0.05 ms (0.3 ms) |
-| 1,000 | 4 ns | 3 µs (12 µs) | 0.2 ms (15 ms) |
+| 10 | 2 ns | 30 ns (130 ns) | 0.05 ms (0.08 ms) |
+| 1,000 | 2 ns | 2 µs (8 µs) | 0.05 ms (0.08 ms) |
 
-A full check looks at every directive, and a change does that again for each site that it covers. So
-adding n directives one after another takes time in proportion to n². A directive that a newer one
-hides costs as much as any other, so remove the ones that you've replaced. With 100 sites, turning
-detail on and then off again for 100 customers takes 0.02 s in all, and for 400 it takes 0.3 s.
+A full check looks at every directive, and so does `register`. A change goes through the directives
+and the sites once. For each site that it covers, it also looks at the directives that have its own
+operation and fields. So directives for thousands of customers are cheap to add, but a change is
+slow if it shares its operation and fields with thousands of others, and covers thousands of sites.
+A directive that a newer one hides costs as much as any other, so remove the ones that you've
+replaced.
 
 ## What's proved
 Caching:
@@ -140,8 +142,8 @@ the claims of Stet's own libraries as given.
 - What directives parse to and print as is only tested.
 - That a Context ignores another's id is only tested. It rests on a 64-bit hash of the name and
   fields, which guards against accidents and not against an attacker.
-- The cost of a change is only tested: test/hidden_cost.stet fails if hidden directives make
-  one five times slower. Nothing checks the figures under Speed.
+- The cost of a change is only tested. The scripts in test/ fail if hidden directives, or 2,000 for
+  other operations and customers, make one five times slower. Nothing checks the figures under Speed.
 - Tests compare the package with a slow model that has three caches, and run it with tasks that
   share a Filter. They're all that checks that a listing is in order, with no site twice.
 - A site id or a revision that a Filter hasn't reached is caught at run time, by a panic.

@@ -1,7 +1,7 @@
 // Works out whether a site's answer can vary with the context or the time.
 //
 // It can be given an answer just if a rule that isn't hidden gives it, counting the default as a
-// rule. That takes one pass over the directives for each answer, however many of them are hidden.
+// rule. That takes one pass over the directives, however many of them are hidden.
 
 part of policy
 
@@ -12,27 +12,75 @@ pub type Classification = always | never | conditional
 const end_of_time: Moment = Moment.epoch() + (1 << 59) * 1us
 const start_of_time: Moment = Moment.epoch() - (1 << 59) * 1us
 
-pub fn Policy.classify(self, site: Site) -> Classification {
-  claim (result is :always) == @is_constant(site, true)
-  claim (result is :never) == @is_constant(site, false)
-
-  proof only_exposed_rules_decide(self, site)
-  proof exposed_rules_decide(self, site)
-  @tally(site).classification()
-}
-
 // How many of the lineup's groups can enable a site, and how many can disable it.
 pub type Tally { enabling: Int, disabling: Int }
 
 pub fn Policy.tally(self, site: Site) -> Tally {
-  Tally {
-    enabling: @lineup.groups.count(group => group.can_answer(site, true)),
-    disabling: @lineup.groups.count(group => group.can_answer(site, false)),
+  claim @has_tally(site, result)
+
+  var tally = Tally { enabling: 0, disabling: 0 }
+  for at, group in @lineup.groups {
+    invariant tally.enabling == @lineup.groups[..at].count(done => done.has_exposed(site, true))
+    invariant tally.disabling == @lineup.groups[..at].count(done => done.has_exposed(site, false))
+
+    tally = tally.plus(group.tally(site))
   }
+
+  tally
+}
+
+// Returns a site's tally, given the one that it had before the latest change.
+pub fn Policy.retally(self, site: Site, before: Tally, change: Change) -> Tally {
+  proved require @had_tally(site, before, change)
+
+  claim @has_tally(site, result)
+
+  proof other_components_are_ignored(change, site)
+  if not change.rules.any(rule => rule.directive.covers(site.component)) { return before }
+
+  // After most groups have gone, it's quicker to count the rest.
+  if change.edits.size > @lineup.groups.size { return @tally(site) }
+  var tally = before
+  for at, one in change.edits {
+    invariant tally.enabling == before.enabling + gain(change.edits[..at], site, true)
+    invariant tally.disabling == before.disabling + gain(change.edits[..at], site, false)
+
+    tally = tally.plus(one.after.tally(site)).minus(one.before.tally(site))
+  }
+
+  tally
+}
+
+fn Tally.plus(self, other: Tally) -> Tally {
+  Tally { enabling: @enabling + other.enabling, disabling: @disabling + other.disabling }
+}
+
+fn Tally.minus(self, other: Tally) -> Tally {
+  Tally { enabling: @enabling - other.enabling, disabling: @disabling - other.disabling }
 }
 
 pub fn Tally.classification(self) -> Classification {
   if @enabling == 0 { :never } else if @disabling == 0 { :always } else { :conditional }
+}
+
+// These definitions are only used by claims.
+
+pub spec fn Policy.has_tally(self, site: Site, tally: Tally) -> Bool {
+  tally.enabling == @lineup.count(site, true) and tally.disabling == @lineup.count(site, false)
+}
+
+// Whether the change leads from this tally to the site's present one.
+pub spec fn Policy.had_tally(self, site: Site, tally: Tally, change: Change) -> Bool {
+  tally.enabling + gain(change.edits, site, true) == @lineup.count(site, true)
+    and tally.disabling + gain(change.edits, site, false) == @lineup.count(site, false)
+}
+
+pub spec fn Policy.follows(self, before: Policy, change: Change) -> Bool {
+  every site: Site {
+    every tally: Tally {
+      if before.has_tally(site, tally) { @had_tally(site, tally, change) }
+    }
+  }
 }
 
 // Whether the full check gives this answer in every context and at every time.
@@ -40,30 +88,6 @@ pub spec fn Policy.is_constant(self, site: Site, is_enabled: Bool) -> Bool {
   every context: Context {
     every now: Moment {
       @decide(site, context.operations, now).is_enabled == is_enabled
-    }
-  }
-}
-
-// Whether the two have the same default, and the same rules for a component.
-pub spec fn Policy.agrees_on(self, other: Policy, component: Str) -> Bool {
-  @default_level == other.default_level
-    and (every rule in @rules {
-      if rule.directive.covers(component) { other.rules.has(rule) }
-    })
-    and every rule in other.rules {
-      if rule.directive.covers(component) { @rules.has(rule) }
-    }
-}
-
-// This is why a change only has to reclassify the sites that it covers.
-pub proof fn other_components_are_ignored(a: Policy, b: Policy, site: Site) {
-  require a.agrees_on(b, site.component)
-
-  claim a.classify(site) == b.classify(site)
-
-  prove every context: Context {
-    every now: Moment {
-      a.decide(site, context.operations, now) == b.decide(site, context.operations, now)
     }
   }
 }

@@ -20,33 +20,66 @@ type Lineup { groups: List<Group> }
     every earlier in 0..later { group.is_apart_from(@groups[earlier]) }
   }
 
-fn Lineup.add(edit self, take rule: Rule) {
+// The part of a group that is near some rules, before and after they were added or removed.
+pub type Edit { before: Group, after: Group }
+
+fn Lineup.add(edit self, take rule: Rule) -> Edit {
   proved require every other: Rule {
     if @has(other) { other.id < rule.id }
   }
 
   claim every other: Rule { @has(other) == ((old self).has(other) or other == old rule) }
-
-  match @groups.find_where(group => group.has_scope_of(rule)) {
-    some(at) => @groups[at].add(rule)
-    none => @groups.push(Group { rules: [rule] })
+  claim @follows(old self, [result])
+  claim every other: Rule {
+    if result.moves(other) { other == old rule }
   }
+
+  at = @groups.find_where(group => group.has_scope_of(rule)) else @groups.size
+  if at == @groups.size { @groups.push(Group { rules: [] }) }
+  @groups[at].add(rule)
 }
 
-fn Lineup.remove_where(edit self, is_removed: pure fn(Rule) -> Bool) {
+fn Lineup.remove_where(edit self, is_removed: pure fn(Rule) -> Bool) -> List<Edit> {
   claim every rule: Rule {
     @has(rule) == ((old self).has(rule) and not is_removed(rule))
   }
 
-  for edit group in @groups { group.rules.retain(rule => not is_removed(rule)) }
+  claim @follows(old self, result)
+  claim every one in result {
+    every rule: Rule {
+      if one.moves(rule) { (old self).has(rule) and is_removed(rule) }
+    }
+  }
+
+  var edits = List<Edit>()
+  for at in 0..@groups.size {
+    invariant @groups.size == old @groups.size and @follows(old self, edits)
+    invariant every index, group in @groups {
+      every rule: Rule {
+        group.rules.has(rule)
+          == ((old @groups)[index].rules.has(rule) and not (index < at and is_removed(rule)))
+      }
+    }
+
+    invariant every one in edits {
+      every rule: Rule {
+        if one.moves(rule) { (old self).has(rule) and is_removed(rule) }
+      }
+    }
+
+    if not @groups[at].rules.any(rule => is_removed(rule)) { continue }
+    edits.push(@groups[at].remove_where(is_removed))
+  }
+
   @groups.retain(group => not group.rules.is_empty())
+  edits
 }
 
 fn Group.has_scope_of(self, rule: Rule) -> Bool {
   @rules.first() is some(first) and first.directive.has_same_scope(rule.directive)
 }
 
-fn Group.add(edit self, take rule: Rule) {
+fn Group.add(edit self, take rule: Rule) -> Edit {
   proved require every other in @rules {
     other.id < rule.id and same_scope(other.directive, rule.directive)
   }
@@ -55,20 +88,62 @@ fn Group.add(edit self, take rule: Rule) {
     @rules.has(other) == ((old @rules).has(other) or other == old rule)
   }
 
+  claim result.leads(old self, self)
+
+  added: List<Rule> = [rule]
+  before = @near(added)
   at = @rules.find_where(other => rule.outranks(other)) else @rules.size
   @rules.insert(at, rule)
+  proof near_rules_are_enough(old self, self, added)
+  Edit { before, after: @near(added) }
 }
 
-// Whether some rule that isn't hidden from the site gives it this answer.
-fn Group.can_answer(self, site: Site, is_enabled: Bool) -> Bool {
-  claim result == @has_exposed(site, is_enabled)
+fn Group.remove_where(edit self, is_removed: pure fn(Rule) -> Bool) -> Edit {
+  claim every rule: Rule {
+    @rules.has(rule) == ((old @rules).has(rule) and not is_removed(rule))
+  }
+
+  claim result.leads(old self, self)
+
+  removed = @rules.filter(rule => is_removed(rule))
+  before = @near(removed)
+  @rules.retain(rule => not is_removed(rule))
+  proof near_rules_are_enough(old self, self, removed)
+  Edit { before, after: @near(removed) }
+}
+
+// Leaves out the rules that can't cover a site together with one of `changed`, so that a change to
+// one component doesn't copy the rules of all the others.
+fn Group.near(self, changed: [Rule]) -> Group {
+  claim every rule: Rule {
+    result.rules.has(rule) == (@rules.has(rule) and is_near(rule, changed))
+  }
+
+  Group { rules: @rules.filter(rule => is_near(rule, changed)) }
+}
+
+fn is_near(rule: Rule, changed: [Rule]) -> Bool {
+  own = rule.directive.component
+  changed.any(
+    other => own.starts_with(other.directive.component)
+      or other.directive.component.starts_with(own)
+  )
+}
+
+// Counts 1 for each answer that's given by a rule that isn't hidden from the site.
+fn Group.tally(self, site: Site) -> Tally {
+  claim result.enabling == Int(@has_exposed(site, true))
+  claim result.disabling == Int(@has_exposed(site, false))
+
+  var can_enable = false, can_disable = false
 
   // Until this moment, a stronger rule applies to the site.
   var hidden_until = start_of_time
   for at, rule in @rules {
-    invariant every done in @rules[..at] {
-      not (@is_exposed(done, site) and done.allows(site) == is_enabled)
-    }
+    invariant can_enable
+      == any done in @rules[..at] { @is_exposed(done, site) and done.allows(site) }
+    invariant can_disable
+      == any done in @rules[..at] { @is_exposed(done, site) and not done.allows(site) }
 
     invariant every done in @rules[..at] {
       if done.directive.covers(site.component) { end_of(done) <= hidden_until }
@@ -79,12 +154,12 @@ fn Group.can_answer(self, site: Site, is_enabled: Bool) -> Bool {
     }
 
     if end_of(rule) <= hidden_until or not rule.directive.covers(site.component) { continue }
-    if rule.allows(site) == is_enabled { return true }
+    if rule.allows(site) { can_enable = true } else { can_disable = true }
     hidden_until = end_of(rule)
-    if hidden_until == end_of_time { return false }
+    if hidden_until == end_of_time { break }
   }
 
-  false
+  Tally { enabling: Int(can_enable), disabling: Int(can_disable) }
 }
 
 fn end_of(rule: Rule) -> Moment { rule.directive.expires else end_of_time }
@@ -98,6 +173,41 @@ spec fn Lineup.has(self, rule: Rule) -> Bool {
 spec fn Lineup.has_exposed(self, site: Site, is_enabled: Bool) -> Bool {
   any group in @groups { group.has_exposed(site, is_enabled) }
 }
+
+spec fn Lineup.count(self, site: Site, is_enabled: Bool) -> Int {
+  @groups.count(group => group.has_exposed(site, is_enabled))
+}
+
+// Whether the edits account for all that has changed in each site's tally.
+spec fn Lineup.follows(self, before: Lineup, edits: [Edit]) -> Bool {
+  every site: Site {
+    every is_enabled: Bool {
+      @count(site, is_enabled) == before.count(site, is_enabled) + gain(edits, site, is_enabled)
+    }
+  }
+}
+
+spec fn gain(edits: [Edit], site: Site, is_enabled: Bool) -> Int {
+  edits.sum(one => rise(one.before, one.after, site, is_enabled))
+}
+
+spec fn rise(from: Group, to: Group, site: Site, is_enabled: Bool) -> Int {
+  Int(to.has_exposed(site, is_enabled)) - Int(from.has_exposed(site, is_enabled))
+}
+
+// Whether the edit does to every site's tally just what going from one group to the other does.
+spec fn Edit.leads(self, from: Group, to: Group) -> Bool {
+  (every rule: Rule {
+    if @moves(rule) { from.rules.has(rule) != to.rules.has(rule) }
+  })
+    and every site: Site {
+      every is_enabled: Bool {
+        rise(@before, @after, site, is_enabled) == rise(from, to, site, is_enabled)
+      }
+    }
+}
+
+spec fn Edit.moves(self, rule: Rule) -> Bool { @before.rules.has(rule) != @after.rules.has(rule) }
 
 spec fn Group.is_apart_from(self, other: Group) -> Bool {
   every a in @rules {

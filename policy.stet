@@ -1,6 +1,6 @@
 // A set of directives, and what they decide together. Nothing here is cached.
 
-part classifying, lineup, proofs/exposed
+part classifying, lineup, proofs/edits, proofs/exposed
 
 import ./context { Context, Field, Operation }
 import ./directive { Directive, same_scope, without_repeats }
@@ -48,28 +48,39 @@ fn default_rule(level: Verbosity) -> Rule {
   Rule { id: default_id, directive: Directive { level } }
 }
 
-pub fn Policy.add(edit self, take directive: Directive) -> DirectiveId {
-  claim @rules == old @rules + [Rule { id: result, directive: old directive }]
-  claim every rule in old @rules { rule.id < result }
-  claim @default_level == old @default_level
+// The rules that were added or removed, and what that did to the lineup.
+pub type Change { pub readonly rules: List<Rule>, pub readonly edits: List<Edit> }
+  claim every one in @edits {
+    every rule: Rule {
+      if one.moves(rule) { @rules.has(rule) }
+    }
+  }
 
-  id = DirectiveId(@next_id)
+pub fn Policy.add(edit self, take directive: Directive) -> Change {
+  claim result.rules == [Rule { id: DirectiveId(old @next_id), directive: old directive }]
+  claim @rules == old @rules + result.rules
+  claim every rule in old @rules { rule.id < result.rules[0].id }
+  claim @default_level == old @default_level
+  claim @follows(old self, result)
+
+  rule = Rule { id: DirectiveId(@next_id), directive }
   @next_id += 1
-  @lineup.add(Rule { id, directive })
-  @rules.push(Rule { id, directive })
-  id
+  edits: List<Edit> = [@lineup.add(rule)]
+  @rules.push(rule)
+  Change { rules: [rule], edits }
 }
 
-// Removes the rules that pass a test, and returns them.
-pub fn Policy.remove_where(edit self, is_removed: pure fn(Rule) -> Bool) -> List<Rule> {
-  claim result == (old @rules).filter(rule => is_removed(rule))
+// Removes the rules that pass a test.
+pub fn Policy.remove_where(edit self, is_removed: pure fn(Rule) -> Bool) -> Change {
+  claim result.rules == (old @rules).filter(rule => is_removed(rule))
   claim @rules == (old @rules).filter(rule => not is_removed(rule))
   claim @default_level == old @default_level
+  claim @follows(old self, result)
 
   removed = @rules.filter(rule => is_removed(rule))
   @rules.retain(rule => not is_removed(rule))
-  @lineup.remove_where(rule => rule.id != default_id and is_removed(rule))
-  removed
+  edits = @lineup.remove_where(rule => rule.id != default_id and is_removed(rule))
+  Change { rules: removed, edits }
 }
 
 // The full check: whether a site's event is enabled inside these operations, and by which

@@ -64,15 +64,17 @@ test "overrides uncover one another as they expire" {
 
 test "a removed directive's id isn't used again" {
   var policy = policy_of([Directive { level: :info }])
-  expect policy.remove_where(rule => rule.id == DirectiveId(1)).size == 1
-  expect policy.add(Directive { level: :info }) == DirectiveId(2)
+  expect policy.remove_where(rule => rule.id == DirectiveId(1)).rules.size == 1
+  expect policy.add(Directive { level: :info }).rules[0].id == DirectiveId(2)
 }
 
 test "the default can't be removed" {
   var policy = policy_of([Directive { level: :off }])
-  expect policy.remove_where(_ => true).size == 1
+  expect policy.remove_where(_ => true).rules.size == 1
   expect policy.classify(Site { component: "db", level: :warn }) == :always
 }
+
+fn Policy.classify(self, site: Site) -> Classification { @tally(site).classification() }
 
 // Classifies a debug event of db.pool.
 fn classify(directives: [Directive]) -> Classification {

@@ -10,7 +10,7 @@ import scan
 import ./context as contexts
 import ./directive as directives
 import ./level as levels
-import ./policy as policies { Policy }
+import ./policy as policies { Change, Policy, Tally }
 
 pub type Classification = policies.Classification
 pub type Context = contexts.Context
@@ -50,11 +50,11 @@ pub fn Revision.start() -> Revision { Revision { number: 0 } }
 // The sites to reconsider, and the revision to ask from next time.
 pub data Listing { sites: List<SiteId>, revision: Revision }
 
-type Entry { site: Site, classification: Classification, changed_at: Revision }
+type Entry { site: Site, tally: Tally, changed_at: Revision }
 
 pub type Filter { policy: Policy, entries: List<Entry>, pub readonly revision: Revision }
-  // No stored classification is ever out of date.
-  claim every entry in @entries { entry.classification == @policy.classify(entry.site) }
+  // No stored tally is ever out of date.
+  claim every entry in @entries { @policy.has_tally(entry.site, entry.tally) }
   claim @revision.number >= 0
   claim every entry in @entries { 0 < entry.changed_at.number <= @revision.number }
   claim every pub method { @records_changes_from(old self) }
@@ -88,11 +88,9 @@ pub fn Filter.add(edit self, take directive: Directive) -> DirectiveId {
   claim every rule in (old self).rules() { rule.id < result }
   claim Int(result) == (old self).next_id() and @next_id() == Int(result) + 1
 
-  id = @policy.add(directive)
-  added = [Rule { id, directive }]
-  proof others_are_current(@entries, old @policy, @policy, added)
+  added = @policy.add(directive)
   reclassify(edit @entries, edit @revision, @policy, added)
-  id
+  added.rules[0].id
 }
 
 // Removes a directive. Returns false if it had already been removed.
@@ -101,9 +99,8 @@ pub fn Filter.remove(edit self, id: DirectiveId) -> Bool {
   claim result == (old self).rules().any(rule => rule.id == id)
 
   removed = @policy.remove_where(rule => rule.id == id)
-  proof others_are_current(@entries, old @policy, @policy, removed)
   reclassify(edit @entries, edit @revision, @policy, removed)
-  not removed.is_empty()
+  not removed.rules.is_empty()
 }
 
 // Removes the overrides that have expired, and returns them. They stop applying on time without
@@ -113,9 +110,8 @@ pub fn Filter.remove_expired(edit self, now: Moment) -> List<Rule> {
   claim @rules() == (old self).rules().filter(rule => not rule.directive.has_expired(now))
 
   removed = @policy.remove_where(rule => rule.directive.has_expired(now))
-  proof others_are_current(@entries, old @policy, @policy, removed)
   reclassify(edit @entries, edit @revision, @policy, removed)
-  removed
+  removed.rules
 }
 
 // Returns the earliest time at which `remove_expired` has something to remove. It may have passed.
@@ -142,8 +138,8 @@ pub fn Filter.register(edit self, take site: Site) -> SiteId {
   claim @rules() == (old self).rules()
 
   @revision.number += 1
-  classification = @policy.classify(site)
-  @entries.push(Entry { site, classification, changed_at: @revision })
+  tally = @policy.tally(site)
+  @entries.push(Entry { site, tally, changed_at: @revision })
   SiteId { index: @entries.size - 1 }
 }
 
@@ -163,7 +159,8 @@ pub fn Filter.classification(self, id: SiteId) -> Classification {
   claim (result is :always) == @policy.is_constant(@site(id), true)
   claim (result is :never) == @policy.is_constant(@site(id), false)
 
-  @entries[id.index].classification
+  proof policies.tally_classifies(@policy, @site(id), @entries[id.index].tally)
+  @entries[id.index].tally.classification()
 }
 
 // Gives the same answer as `check`, and only does that work if the site is conditional.
@@ -200,36 +197,28 @@ pub fn Filter.sites_to_reconsider(self, since: Revision) -> Listing {
   Listing { sites, revision: @revision }
 }
 
-// Brings the entries up to date, after `changed` were added to the policy or removed from it.
-fn reclassify(edit entries: List<Entry>, edit revision: Revision, policy: Policy, changed: [Rule]) {
-  proved require every entry in entries {
-    is_covered(entry.site, changed) or entry.classification == policy.classify(entry.site)
-  }
+// Brings the entries up to date, after a change to the policy.
+fn reclassify(edit entries: List<Entry>, edit revision: Revision, policy: Policy, change: Change) {
+  proved require every entry in entries { policy.had_tally(entry.site, entry.tally, change) }
 
   claim revision.number >= old revision.number and entries.size == old entries.size
-  claim every entry in entries { entry.classification == policy.classify(entry.site) }
+  claim every entry in entries { policy.has_tally(entry.site, entry.tally) }
   claim every index, before in old entries {
     entries[index].site == before.site
-      and if entries[index].classification == before.classification {
-        entries[index] == before
+      and if entries[index].tally.classification() == before.tally.classification() {
+        entries[index].changed_at == before.changed_at
       } else {
         entries[index].changed_at == revision and revision.number > old revision.number
       }
   }
 
-  if changed.is_empty() { return }
+  if change.edits.is_empty() { return }
   revision.number += 1
   for edit entry in entries {
-    if not is_covered(entry.site, changed) { continue }
-    classification = policy.classify(entry.site)
-    if classification == entry.classification { continue }
-    entry.classification = classification
-    entry.changed_at = revision
+    tally = policy.retally(entry.site, entry.tally, change)
+    if tally.classification() != entry.tally.classification() { entry.changed_at = revision }
+    entry.tally = tally
   }
-}
-
-fn is_covered(site: Site, rules: [Rule]) -> Bool {
-  rules.any(rule => rule.directive.covers(site.component))
 }
 
 // These definitions are only used by claims.
@@ -247,24 +236,11 @@ spec fn Filter.records_changes_from(self, before: Filter) -> Bool {
     and @entries.size >= before.entries.size
     and (every index in before.entries.size..@entries.size { @has_changed(index, before.revision) })
     and every index, entry in before.entries {
-      if @entries[index].classification == entry.classification {
-        @entries[index] == entry
-      } else {
-        @entries[index].site == entry.site and @has_changed(index, before.revision)
-      }
+      @entries[index].site == entry.site
+        and if @entries[index].tally.classification() == entry.tally.classification() {
+          @entries[index].changed_at == entry.changed_at
+        } else {
+          @has_changed(index, before.revision)
+        }
     }
-}
-
-// An entry that none of the changed rules covers still has the right classification.
-proof fn others_are_current(entries: [Entry], before: Policy, after: Policy, changed: [Rule]) {
-  require before.default_level == after.default_level
-  require every rule in before.rules { after.rules.has(rule) or changed.has(rule) }
-  require every rule in after.rules { before.rules.has(rule) or changed.has(rule) }
-  require every entry in entries { entry.classification == before.classify(entry.site) }
-
-  claim every entry in entries {
-    if not is_covered(entry.site, changed) { entry.classification == after.classify(entry.site) }
-  } by {
-    policies.other_components_are_ignored(before, after, entry.site)
-  }
 }

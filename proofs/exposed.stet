@@ -1,6 +1,16 @@
-// Why `classify` is right: the rules that the lineup leaves exposed are just those that can decide.
+// Why a tally is enough: the rules that the lineup leaves exposed are just those that can decide.
 
 part of policy
+
+pub proof fn tally_classifies(policy: Policy, site: Site, tally: Tally) {
+  require policy.has_tally(site, tally)
+
+  claim (tally.classification() is :always) == policy.is_constant(site, true)
+  claim (tally.classification() is :never) == policy.is_constant(site, false)
+
+  only_exposed_rules_decide(policy, site)
+  exposed_rules_decide(policy, site)
+}
 
 // Every answer comes from an exposed rule.
 proof fn only_exposed_rules_decide(policy: Policy, site: Site) {

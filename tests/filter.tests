@@ -107,6 +107,20 @@ test "an override ends on time even if nobody cleans it up" {
   expect not filter.is_enabled(site, Context.new(), noon)
 }
 
+fn quiet_filter() -> Filter {
+  var filter = Filter.new(:info)
+  _ = filter.add(Directive { component: "db", level: :off })
+  filter
+}
+
+const built_in = quiet_filter()
+
+test "a Filter can be a constant" {
+  var filter = copy built_in
+  site = filter.register(Site { component: "db", level: :error })
+  expect filter.classification(site) == :never
+}
+
 test "a level can be set thousands of times, and the newest setting counts" {
   var filter = Filter.new(:info)
   site = filter.register(pool_debug)
