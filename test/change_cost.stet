@@ -69,7 +69,7 @@ fn crowded(crowd: Crowd, size: Int) -> Filter {
 fn time_changing(edit filter: Filter, change: Str, limit: Duration) -> Duration {
   directives = verbosity.parse(change, noon)
   start = Clock.monotonic()
-  for _ in 0..20 {
+  for _ in 0..100 {
     ids = directives.map(directive => filter.add(directive))
     _ = filter.remove_expired(noon + 1m)
     for id in ids { _ = filter.remove(id) }

@@ -1,6 +1,6 @@
 // Checks that directives which newer ones hide cost no more than any others.
 //
-// Each workload turns detail on and then off again, 400 times, with 100 sites. It's timed against
+// Each workload turns detail on and then off again, 400 times, with 1,000 sites. It's timed against
 // the same directives with the detail never turned on, so the machine's speed doesn't matter. When
 // each hidden directive took a full check of its own, the first was hundreds of times slower.
 import verbosity { Filter, Site }
@@ -25,7 +25,7 @@ fn pair(workload: Workload, index: Int, level: Str) -> Text {
 // Gives up once the time passes `limit`.
 fn time_adding(workload: Workload, level: Str, limit: Duration) -> Duration {
   var filter = Filter.new(:info)
-  sites = List.filled_by(100, index => {
+  sites = List.filled_by(1000, index => {
     filter.register(Site { component: "db.part{index}", level: :debug })
   })
 
