@@ -19,13 +19,7 @@ pub fn Policy.tally(self, site: Site) -> Tally {
   claim @has_tally(site, result)
 
   var tally = Tally { enabling: 0, disabling: 0 }
-  for at, group in @lineup.groups {
-    invariant tally.enabling == @lineup.groups[..at].count(done => done.has_exposed(site, true))
-    invariant tally.disabling == @lineup.groups[..at].count(done => done.has_exposed(site, false))
-
-    tally = tally.plus(group.tally(site))
-  }
-
+  for group in @lineup.groups { tally = tally.plus(group.tally(site)) }
   tally
 }
 

@@ -19,6 +19,8 @@ proof fn only_exposed_rules_decide(policy: Policy, site: Site) {
   claim policy.lineup.has_exposed(site, false) or policy.is_constant(site, true)
 
   winner_is_exposed(policy, site, [], end_of_time)
+
+  // So an answer that no exposed rule gives is never given.
   prove every context: Context {
     every now: Moment {
       policy.lineup.has_exposed(site, policy.decide(site, context.operations, now).is_enabled)
