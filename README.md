@@ -48,6 +48,8 @@ Of the directives that apply to an event, one decides, and it may turn detail up
 2. Then more fields win, then naming an operation, and then the longer component.
 3. Then the newer one wins. The older one stays, and applies again if the newer one goes.
 
+So `db.keys=off` doesn't keep a component quiet under `debug for 10m` or `debug where customer=acme`.
+
 ## Calls
 | Call | What it does |
 |-|-|
@@ -66,12 +68,15 @@ A Filter and a Context are plain values. To share a Filter between tasks, put it
 tests/tasks.tests does. To start a task inside the current operations, give it a copy of the Context.
 
 Ids and revisions only have a meaning in the Filter or Context that gave them, and in copies of it
-that are made *afterward*. Once you've copied one, don't pass new ids between the two:
+that are made *afterward*. Don't pass them to any other, or keep them if you restore an older copy:
 - A Context ignores an id from another, unless it has an operation that was entered with the same
   name and fields, after the same number of others. It can't tell those two apart, so `leave` would
-  end its own operation and lose that detail, and `set_field` would change it.
+  end its own operation and lose that detail, and `set_field` would change it. Fields that were set
+  after entry don't help to tell them apart.
 - A Filter panics at a site id or a revision that it hasn't reached. It takes any other id or
-  revision for its own, so it may answer for the wrong site or remove the wrong directive.
+  revision for its own, so it may answer for the wrong site, remove the wrong directive, or leave
+  a cached site unlisted and wrong. **If you replace a Filter, as on reloading its directives, empty
+  each cache and start it again from `Revision.start()`.**
 
 ## Caching
 To skip even the call and the clock, keep each site's classification where it's used. Start from
@@ -105,7 +110,7 @@ replaced.
 
 ## What's proved
 Caching:
-- After any changes, a site that was classified as always or never agrees with the full check in
+- After any changes to one Filter, a site that was classified as always or never agrees with the full check in
   every context and at every time, unless it's listed for reconsideration.
 - A site is conditional only if its answer can vary, and is listed just if it's new or was
   reclassified. A new cache hears of every site. `is_enabled` always agrees with `check`.
