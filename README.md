@@ -110,8 +110,8 @@ replaced.
 
 ## What's proved
 Caching:
-- After any changes to one Filter, a site that was classified as always or never agrees with the full check in
-  every context and at every time, unless it's listed for reconsideration.
+- After any changes to one Filter, a site that was classified as always or never agrees with the
+  full check in every context and at every time, unless it's listed for reconsideration.
 - A site is conditional only if its answer can vary, and is listed just if it's new or was
   reclassified. A new cache hears of every site. `is_enabled` always agrees with `check`.
 
