@@ -1,44 +1,48 @@
 # Notes
 
 ## Open questions
-- **Must a cache survive its Filter being replaced or rolled back?** Today it has to start again. If
-  it doesn't, a site cached as always under `db=debug` is never listed by a new Filter that was
-  loaded with `http=warn`, and if the new one has had fewer changes, asking panics. To be safe there,
-  each Revision would have to carry every site's classification, or each Filter a random id.
-- **Should `off` for a component hold against broader directives?** Today `db.keys=off` loses to
-  `debug for 10m` and to `debug where customer=acme`, which matters if it's there to keep secrets
-  out of a log. The alternative is to rank the longer component first, or to add a ceiling.
-- **Which directive wins when several match?** SPEC.md doesn't say. One directive decides: an
-  override beats a standing directive, then the more specific one wins, and then the newer one.
-- **May a directive turn detail down?** SPEC.md only speaks of operations that enable detail. Here a
-  directive sets the level either way, so that a health check can be silenced. Leaving such an
-  operation brings the detail back. It also means that `db=debug for 10m` turns a standing
-  `db.pool=trace` down for those ten minutes.
-- **Whose field values does a directive test?** Those of one enclosing operation, which has to have
-  all of them, and the directive's operation name if it gives one. An event's own fields aren't
-  tested, unless the caller enters an operation that has them.
-- **Is a site "always" while a temporary override enables it?** No, it's conditional. Otherwise its
-  cached answer would go wrong at the expiry, before any call had a chance to list it.
-- **May an operation's id go from one copy of a Context to another?** Only if it's from before the
-  copy. A later one is ignored, unless the other copy entered the very same operation at that point.
-  That's common if requests are entered with no fields and get their customer by `set_field`.
-  Ruling that out too would take a Context that can't be copied, or a source of random ids.
+None.
 
 ## Rules that must always hold
 1. If I was told that a site is always or never enabled, a full check says the same, in every
-   context and at every time, until that site is listed for reconsideration.
+   context and at every time, until that site is listed for reconsideration. That also holds as
+   limits come and go.
 2. Leaving an operation removes exactly the detail that it enabled. Every answer is then what it
    would be if I had never entered it, whatever else I did in between.
 3. Once an override has expired, every answer is what it would be if I had never added it, whether
    or not I've cleaned it up.
 4. A directive for one component, operation or customer changes nothing for any other.
-5. The directive that I'm told decided an event does match it, and no matching directive outranks it.
+5. The directive that I'm told decided an event does apply to it, and no other that applies outranks
+   it. A limit only applies to the events that it forbids, and then outranks all but other limits.
 6. A site is only conditional if its answer really can vary, and is only listed if its
    classification changed.
 7. Directives that newer ones hide slow a change down no more than any others do.
 8. Directives for other operations or customers add nothing to what a change costs for each site.
+9. While a limit stands, no event that it forbids is enabled, in any context, at any time, whatever
+   else is added or removed.
+10. For an event that a limit doesn't forbid, the answer and the deciding directive are what they
+    would be without that limit.
 
 ## Other rules
+- A limit forbids the events that it covers and that its level doesn't include. The full check names
+  it even if the event would have been disabled anyway. Of several, it names the one with the longest
+  component, and then the newest.
+- A limit has no operation, fields or expiry. Text that gives it one is refused at that word, and a
+  program that gives it one panics before the limit can reach a Filter.
+- `limit` is only a keyword in lower case, without quotes, and with no `=` after it.
+- If no limit applies, one directive decides: an override beats a standing directive, then the more
+  specific one wins, and then the newer one. So `db.keys=off` loses to `debug for 10m`.
+- A directive sets the level either way, so it may turn detail down. `db=debug for 10m` turns a
+  standing `db.pool=trace` down for those ten minutes, and leaving an operation that a directive
+  silences brings the detail back.
+- A directive tests the fields of one enclosing operation, which has to have all of them, and the
+  directive's operation name if it gives one. An event's own fields aren't tested, unless the caller
+  enters an operation that has them.
+- A site whose answer depends on an override is conditional, even while the override enables it.
+- A cache needn't survive its Filter being replaced or rolled back, and has to start again. Reloading
+  on the same Filter keeps the caches and the running overrides.
+- An operation's id only has a meaning in its own Context, and in copies that are made afterward.
+  Another Context ignores it, unless it entered the very same operation at that point.
 - An override stops applying at the very moment of its expiry. One that has already expired can be
   added, and does nothing.
 - Expiry goes by the time that the caller passes. If their clock is set back, an override that
