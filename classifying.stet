@@ -1,7 +1,8 @@
 // Works out whether a site's answer can vary with the context or the time.
 //
-// It can be given an answer just if a rule that isn't hidden gives it, counting the default as a
-// rule. That takes one pass over the directives, however many of them are hidden.
+// A site that a limit forbids is never enabled. Any other can be given an answer just if a rule of
+// the lineup that isn't hidden gives it, counting the default as a rule. That takes one pass over
+// the directives, however many of them are hidden.
 
 part of policy
 
@@ -12,13 +13,14 @@ pub type Classification = always | never | conditional
 const end_of_time: Moment = Moment.epoch() + (1 << 59) * 1us
 const start_of_time: Moment = Moment.epoch() - (1 << 59) * 1us
 
-// How many of the lineup's groups can enable a site, and how many can disable it.
-pub type Tally { enabling: Int, disabling: Int }
+// How many of the lineup's groups can enable a site, how many can disable it, and how many limits
+// forbid it. The first two ignore the limits, so they're still right once those have gone.
+pub type Tally { enabling: Int, disabling: Int, forbidding: Int = 0 }
 
 pub fn Policy.tally(self, site: Site) -> Tally {
   claim @has_tally(site, result)
 
-  var tally = Tally { enabling: 0, disabling: 0 }
+  var tally = Tally { enabling: 0, disabling: 0, forbidding: count_forbidding(@limits, site) }
   for group in @lineup.groups { tally = tally.plus(group.tally(site)) }
   tally
 }
@@ -35,6 +37,8 @@ pub fn Policy.retally(self, site: Site, before: Tally, change: Change) -> Tally 
   // After most groups have gone, it's quicker to count the rest.
   if change.edits.size > @lineup.groups.size { return @tally(site) }
   var tally = before
+  tally.forbidding += count_forbidding(change.added_limits, site)
+  tally.forbidding -= count_forbidding(change.removed_limits, site)
   for at, one in change.edits {
     invariant tally.enabling == before.enabling + gain(change.edits[..at], site, true)
     invariant tally.disabling == before.disabling + gain(change.edits[..at], site, false)
@@ -45,28 +49,39 @@ pub fn Policy.retally(self, site: Site, before: Tally, change: Change) -> Tally 
   tally
 }
 
+fn count_forbidding(limits: [Rule], site: Site) -> Int {
+  limits.count(limit => not limit.allows(site) and limit.directive.covers(site.component))
+}
+
+// These two add and subtract the tally of a group, which has no limits.
+
 fn Tally.plus(self, other: Tally) -> Tally {
-  Tally { enabling: @enabling + other.enabling, disabling: @disabling + other.disabling }
+  Tally { ..self, enabling: @enabling + other.enabling, disabling: @disabling + other.disabling }
 }
 
 fn Tally.minus(self, other: Tally) -> Tally {
-  Tally { enabling: @enabling - other.enabling, disabling: @disabling - other.disabling }
+  Tally { ..self, enabling: @enabling - other.enabling, disabling: @disabling - other.disabling }
 }
 
 pub fn Tally.classification(self) -> Classification {
-  if @enabling == 0 { :never } else if @disabling == 0 { :always } else { :conditional }
+  if @forbidding > 0 or @enabling == 0 { return :never }
+  if @disabling == 0 { :always } else { :conditional }
 }
 
 // These definitions are only used by claims.
 
 pub spec fn Policy.has_tally(self, site: Site, tally: Tally) -> Bool {
-  tally.enabling == @lineup.count(site, true) and tally.disabling == @lineup.count(site, false)
+  tally.enabling == @lineup.count(site, true)
+    and tally.disabling == @lineup.count(site, false)
+    and tally.forbidding == count_forbidding(@limits, site)
 }
 
 // Whether the change leads from this tally to the site's present one.
 pub spec fn Policy.had_tally(self, site: Site, tally: Tally, change: Change) -> Bool {
   tally.enabling + gain(change.edits, site, true) == @lineup.count(site, true)
     and tally.disabling + gain(change.edits, site, false) == @lineup.count(site, false)
+    and tally.forbidding + count_forbidding(change.added_limits, site)
+      == count_forbidding(@limits, site) + count_forbidding(change.removed_limits, site)
 }
 
 pub spec fn Policy.follows(self, before: Policy, change: Change) -> Bool {

@@ -20,7 +20,12 @@ pub data Directive {
   // The first moment at which it no longer applies. A directive that has one is an override, and
   // one that doesn't is a standing directive.
   expires: Moment? = none,
+  // A limit disables the covered events that its level doesn't include, whatever other directives
+  // say. It has no say about any other event.
+  is_limit: Bool = false,
 }
+  where not is_limit or (operation.is_empty() and fields.is_empty() and expires is none),
+    "a limit can't have an operation, fields or an expiry"
 
 // Whether the directive's prefix covers a component. "db" covers "db", "db.pool", "db/pool" and
 // "db::pool", but not "dbus" or "db_pool".
@@ -75,7 +80,8 @@ pub fn Directive.has_expired(self, now: Moment) -> Bool {
   @expires is some(expiry) and expiry <= now
 }
 
-// Whether it has a say about an event that a component emits inside these operations.
+// Whether it has a say about an event that a component emits inside these operations. For a limit,
+// that also depends on the event's level, which `Rule.applies` tests.
 pub fn Directive.applies(self, component: Str, operations: [Operation], now: Moment) -> Bool {
   claim result == (@covers(component) and @is_in_scope(operations) and not @has_expired(now))
 
@@ -84,7 +90,8 @@ pub fn Directive.applies(self, component: Str, operations: [Operation], now: Mom
 
 // Of the directives that apply to an event, the one with the greatest precedence decides. The
 // parts are compared in order. Being an override comes first, so that nothing in the standing
-// configuration can keep an operator from seeing what they asked for.
+// configuration can keep an operator from seeing what they asked for, short of a limit. Limits are
+// only compared with one another, since `Rule.outranks` puts them before all the rest.
 pub fn Directive.precedence(self) -> (Bool, Int, Bool, Int) {
   (@expires is not none, count_distinct(@fields), not @operation.is_empty(), @component.size)
 }

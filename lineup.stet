@@ -3,6 +3,7 @@
 // A rule is hidden from a site if it can never decide there. That takes a rival with the very same
 // scope, since one that asks for less doesn't outrank it, and one that asks for more doesn't always
 // apply with it. So the rules are grouped by scope, and each group can be judged alone.
+// Limits aren't in the lineup, since they hold in every scope.
 
 part of policy
 

@@ -22,10 +22,17 @@ pub type Policy {
   pub readonly default_level: Verbosity,
   pub readonly rules: List<Rule>,
   pub readonly next_id: Int,
+  // For classifying, each rule is also in one of these two.
+  limits: List<Rule>,
   lineup: Lineup,
 }
   claim every rule: Rule {
-    @lineup.has(rule) == (@rules.has(rule) or rule == default_rule(@default_level))
+    @limits.has(rule) == (@rules.has(rule) and rule.directive.is_limit)
+  }
+  claim every rule: Rule {
+    @lineup.has(rule)
+      == ((@rules.has(rule) and not rule.directive.is_limit)
+        or rule == default_rule(@default_level))
   }
   claim @next_id > 0 and every rule in @rules { 0 < Int(rule.id) < @next_id }
   claim every a in @rules {
@@ -38,7 +45,7 @@ pub fn Policy.new(default_level: Verbosity) -> Policy {
   claim result.default_level == default_level and result.rules.is_empty()
 
   lineup = Lineup { groups: [Group { rules: [default_rule(default_level)] }] }
-  Policy { default_level, rules: [], next_id: 1, lineup }
+  Policy { default_level, rules: [], next_id: 1, limits: [], lineup }
 }
 
 const default_id = DirectiveId(0)
@@ -48,8 +55,15 @@ fn default_rule(level: Verbosity) -> Rule {
   Rule { id: default_id, directive: Directive { level } }
 }
 
-// The rules that were added or removed, and what that did to the lineup.
-pub type Change { pub readonly rules: List<Rule>, pub readonly edits: List<Edit> }
+// The rules that were added or removed, and what that did to the lineup and the limits.
+pub type Change {
+  pub readonly rules: List<Rule>,
+  edits: List<Edit> = [],
+  added_limits: List<Rule> = [],
+  removed_limits: List<Rule> = [],
+}
+  claim every rule in @added_limits { @rules.has(rule) }
+  claim every rule in @removed_limits { @rules.has(rule) }
   claim every one in @edits {
     every rule: Rule {
       if one.moves(rule) { @rules.has(rule) }
@@ -65,9 +79,13 @@ pub fn Policy.add(edit self, take directive: Directive) -> Change {
 
   rule = Rule { id: DirectiveId(@next_id), directive }
   @next_id += 1
-  edits: List<Edit> = [@lineup.add(rule)]
   @rules.push(rule)
-  Change { rules: [rule], edits }
+  if rule.directive.is_limit {
+    @limits.push(rule)
+    Change { rules: [rule], added_limits: [rule] }
+  } else {
+    Change { rules: [rule], edits: [@lineup.add(rule)] }
+  }
 }
 
 // Removes the rules that pass a test.
@@ -79,8 +97,10 @@ pub fn Policy.remove_where(edit self, is_removed: pure fn(Rule) -> Bool) -> Chan
 
   removed = @rules.filter(rule => is_removed(rule))
   @rules.retain(rule => not is_removed(rule))
+  removed_limits = @limits.filter(rule => is_removed(rule))
+  @limits.retain(rule => not is_removed(rule))
   edits = @lineup.remove_where(rule => rule.id != default_id and is_removed(rule))
-  Change { rules: removed, edits }
+  Change { rules: removed, edits, removed_limits }
 }
 
 // The full check: whether a site's event is enabled inside these operations, and by which
@@ -95,7 +115,7 @@ pub fn Policy.decide(self, site: Site, operations: [Operation], now: Moment) -> 
       none => none_applies(@rules[..at], site, operations, now)
     }
 
-    if not rule.directive.applies(site.component, operations, now) { continue }
+    if not rule.applies(site, operations, now) { continue }
     if best is some(found) and not rule.outranks(@rules[found]) { continue }
     best = at
   }
@@ -107,10 +127,24 @@ pub fn Policy.decide(self, site: Site, operations: [Operation], now: Moment) -> 
 
 pub fn Rule.allows(self, site: Site) -> Bool { @directive.level.allows(site.level) }
 
-// Of two directives with the same precedence, the newer one wins.
+// Whether it has a say about a site's event. A limit only does if it disables it.
+pub fn Rule.applies(self, site: Site, operations: [Operation], now: Moment) -> Bool {
+  claim result
+    == if @directive.is_limit {
+      @directive.covers(site.component) and not @directive.level.allows(site.level)
+    } else {
+      @directive.applies(site.component, operations, now)
+    }
+
+  @directive.applies(site.component, operations, now)
+    and not (@directive.is_limit and @allows(site))
+}
+
+// A limit outranks any other directive. Of two with the same precedence, the newer one wins.
 pub fn Rule.outranks(self, other: Rule) -> Bool {
   claim result == comes_first(self, other)
 
+  if @directive.is_limit != other.directive.is_limit { return @directive.is_limit }
   (@directive.precedence(), Int(@id)) > (other.directive.precedence(), Int(other.id))
 }
 
@@ -134,10 +168,16 @@ pub spec fn Policy.is_right(
   }
 }
 
-// README.md's three steps, in its own order and without `Directive.precedence`.
+// README.md's limits and three steps, in its own order and without `Directive.precedence`.
 spec fn comes_first(rule: Rule, rival: Rule) -> Bool {
   a = rule.directive
   b = rival.directive
+
+  // A limit comes before all else. Among limits, it's the longest component and then the newest.
+  if a.is_limit != b.is_limit { return a.is_limit }
+  if a.is_limit {
+    return (a.component.size, Int(rule.id)) > (b.component.size, Int(rival.id))
+  }
 
   // 1. An override beats a standing directive.
   if (a.expires is none) != (b.expires is none) { return b.expires is none }
@@ -153,11 +193,11 @@ spec fn comes_first(rule: Rule, rival: Rule) -> Bool {
 }
 
 spec fn wins(rule: Rule, rivals: [Rule], site: Site, operations: [Operation], now: Moment) -> Bool {
-  rule.directive.applies(site.component, operations, now) and every rival in rivals {
-    if rival.directive.applies(site.component, operations, now) { not comes_first(rival, rule) }
+  rule.applies(site, operations, now) and every rival in rivals {
+    if rival.applies(site, operations, now) { not comes_first(rival, rule) }
   }
 }
 
 spec fn none_applies(rules: [Rule], site: Site, operations: [Operation], now: Moment) -> Bool {
-  every rule in rules { not rule.directive.applies(site.component, operations, now) }
+  every rule in rules { not rule.applies(site, operations, now) }
 }

@@ -138,3 +138,20 @@ test "removing a directive uncovers the one that it hid" {
   _ = policy.remove_where(rule => rule.id == DirectiveId(2))
   expect policy.classify(Site { component: "db", level: :debug }) == :conditional
 }
+
+const info_limit = Directive { level: :info, is_limit: true }
+
+test "a limit beats the strongest override, whichever came first" {
+  override = Directive { ..debug_for_acme, component: "db.pool", expires: end_of_time }
+  expect decide([info_limit, override]) == Decision { is_enabled: false, directive: DirectiveId(1) }
+  expect decide([override, info_limit]) == Decision { is_enabled: false, directive: DirectiveId(2) }
+  expect classify([override, info_limit]) == :never
+}
+
+test "a limit has no say about a level that it includes, or another component" {
+  limit =
+    each(Directive { ..info_limit, level: :debug }, Directive { ..info_limit, component: "d" })
+  expect decide([limit]) == Decision { is_enabled: false, directive: none }
+  expect decide([debug_for_acme, limit]) == Decision { is_enabled: true, directive: DirectiveId(1) }
+  expect classify([limit]) == :never and classify([debug_for_acme, limit]) == :conditional
+}

@@ -82,7 +82,8 @@ pub fn Filter.directive(self, id: DirectiveId) -> read Directive? {
   (try @policy.rules.first_where(rule => rule.id == id)).directive
 }
 
-// Adds a directive. It hides the ones that it outranks, and never replaces them.
+// Adds a directive, which may be a limit. It hides the ones that it outranks, and never replaces
+// them.
 pub fn Filter.add(edit self, take directive: Directive) -> DirectiveId {
   claim @rules() == (old self).rules() + [Rule { id: result, directive: old directive }]
   claim every rule in (old self).rules() { rule.id < result }
@@ -212,7 +213,7 @@ fn reclassify(edit entries: List<Entry>, edit revision: Revision, policy: Policy
       }
   }
 
-  if change.edits.is_empty() { return }
+  if change.rules.is_empty() { return }
   revision.number += 1
   for edit entry in entries {
     tally = policy.retally(entry.site, entry.tally, change)

@@ -30,20 +30,26 @@ type Second = Int where 0 <= it <= 3
 
 data Scope { name: Name, pairs: Pairs }
 data Setting { component: Component, scope: Scope, verbosity: Verbosity, expires: Second? }
+data Limit { component: Component, verbosity: Verbosity }
 data Place { component: Component, level: Level }
 
-// The directives, oldest first.
-type Model = List<(DirectiveId, Setting)>
+// The directives of each kind, oldest first.
+data Model { settings: List<(DirectiveId, Setting)> = [], limits: List<(DirectiveId, Limit)> = [] }
 
 const default_level = Verbosity.info
 
 fn fields_of(scope: Scope) -> List<Field> { scope.pairs.map(pair => (pair.key, pair.value)) }
 
+fn covers(prefix: Component, place: Place) -> Bool {
+  prefix == :root or prefix == place.component or (prefix == :db and place.component == :pool)
+}
+
+// Verbosity has `off` before the levels.
+fn includes(verbosity: Verbosity, place: Place) -> Bool { Int(place.level) < Int(verbosity) }
+
 fn applies(setting: Setting, place: Place, scopes: [Scope], now: Int) -> Bool {
   wanted = setting.scope
-  is_covered = setting.component == :root
-    or setting.component == place.component
-    or (setting.component == :db and place.component == :pool)
+  is_covered = covers(setting.component, place)
   is_inside = (wanted.name == :unnamed and wanted.pairs.is_empty()) or scopes.any(scope => {
     (wanted.name == :unnamed or wanted.name == scope.name)
       and wanted.pairs.all(pair => scope.pairs.has(pair))
@@ -54,15 +60,20 @@ fn applies(setting: Setting, place: Place, scopes: [Scope], now: Int) -> Bool {
 
 fn decide(model: Model, place: Place, scopes: [Scope], now: Int) -> Decision {
   // Sorts are stable, so the last one counts most, and the newest stays last among equals.
-  var matching = model.filter(((_, setting)) => applies(setting, place, scopes, now))
+  var forbidding = model.limits.filter(
+    ((_, limit)) => covers(limit.component, place) and not includes(limit.verbosity, place)
+  )
+  forbidding.sort_by(((_, limit)) => limit.component.text.size)
+  if forbidding.last() is some((id, _)) { return Decision { is_enabled: false, directive: id } }
+
+  var matching = model.settings.filter(((_, setting)) => applies(setting, place, scopes, now))
   matching.sort_by(((_, setting)) => setting.component.text.size)
   matching.sort_by(((_, setting)) => setting.scope.name != :unnamed)
   matching.sort_by(((_, setting)) => Pair.all.count(pair => setting.scope.pairs.has(pair)))
   matching.sort_by(((_, setting)) => setting.expires is not none)
 
-  // Verbosity has `off` before the levels.
   verbosity = matching.last()?.1.verbosity else default_level
-  Decision { is_enabled: Int(place.level) < Int(verbosity), directive: matching.last()?.0 }
+  Decision { is_enabled: includes(verbosity, place), directive: matching.last()?.0 }
 }
 
 const pair_sets: List<Pairs> = [
@@ -102,6 +113,10 @@ fn directive_of(setting: Setting) -> Directive {
   }
 }
 
+fn directive_of_limit(limit: Limit) -> Directive {
+  Directive { component: limit.component.text, level: limit.verbosity, is_limit: true }
+}
+
 fn site_of(place: Place) -> Site { Site { component: place.component.text, level: place.level } }
 
 type Pick = Int where 0 <= it <= 7
@@ -110,6 +125,7 @@ type Follower = first | second | third
 // A Pick chooses among all the directives or operations so far, including those that have gone.
 type Step =
   | add(Setting)
+  | add_limit(Limit)
   | remove(Pick)
   | remove_expired(Second)
   | register(Place)
@@ -136,7 +152,7 @@ data Cache {
 // The Filter beside its model, and the model of one task's Context.
 data World {
   filter: Filter = Filter.new(default_level),
-  model: Model = [],
+  model: Model = Model {},
   added: List<DirectiveId> = [],
   sites: List<Registered> = [],
   caches: List<Cache> = [Cache {}, Cache {}, Cache {}],
@@ -156,26 +172,50 @@ test "the package agrees with the model" (
   }
 }
 
+// Random steps seldom stack limits on one site, or remove one, so this does both every time.
+test "the package agrees with the model as limits come and go" (
+  settings: List<Setting>,
+  limits: [Limit; 4],
+  places: [Place; 3],
+  picks: [Pick; 6],
+) {
+  var world = World {}, context = Context.new()
+  steps = limits.map(limit => Step.add_limit(limit))
+    + places.map(place => Step.register(place))
+    + settings.first_items(4).map(setting => Step.add(setting))
+    + picks.map(pick => Step.remove(pick))
+    + limits.map(limit => Step.add_limit(limit))
+  for step in steps {
+    world.take_step(edit context, :catch_up(:first))
+    world.take_step(edit context, step)
+    world.expect_agreement(context)
+  }
+}
+
 data WorkFailed {}
 
 fn World.take_step(edit self, edit context: Context, step: Step) {
   match step {
     :add(setting) => {
-      id = @filter.add(directive_of(setting))
-      expect not @added.has(id)
-      @added.push(id)
-      @model.push((id, setting))
+      id = @add(directive_of(setting))
+      @model.settings.push((id, setting))
+      @reclassify()
+    }
+    :add_limit(limit) => {
+      id = @add(directive_of_limit(limit))
+      @model.limits.push((id, limit))
       @reclassify()
     }
     :remove(pick) => if not @added.is_empty() {
       id = @added[pick % @added.size]
-      expect @filter.remove(id) == @model.any(entry => entry.0 == id)
-      @model.retain(entry => entry.0 != id)
+      expect @filter.remove(id) == @listed().any(entry => entry.0 == id)
+      @model.settings.retain(entry => entry.0 != id)
+      @model.limits.retain(entry => entry.0 != id)
       @reclassify()
     }
     :remove_expired(now) => {
       _ = @filter.remove_expired(Moment.from_seconds(now))
-      @model.retain(((_, setting)) => now < (setting.expires else Int.max_value()))
+      @model.settings.retain(((_, setting)) => now < (setting.expires else Int.max_value()))
       @reclassify()
     }
     :register(place) => {
@@ -213,6 +253,20 @@ fn World.take_step(edit self, edit context: Context, step: Step) {
   }
 }
 
+fn World.add(edit self, directive: Directive) -> DirectiveId {
+  id = @filter.add(directive)
+  expect not @added.has(id)
+  @added.push(id)
+  id
+}
+
+// The model's directives of both kinds, in the order that they were added.
+fn World.listed(self) -> List<(DirectiveId, Directive)> {
+  settings = @model.settings.map(((id, setting)) => (id, directive_of(setting)))
+  limits = @model.limits.map(((id, limit)) => (id, directive_of_limit(limit)))
+  (settings + limits).sorted_by(((id, _)) => @added.find(id) else panic("it was never added"))
+}
+
 fn World.act(edit self, edit context: Context, action: Action) {
   match action {
     :enter(scope) =>
@@ -243,10 +297,11 @@ fn World.reclassify(edit self) {
 }
 
 fn World.expect_agreement(self, context: Context) {
-  expect @filter.rules().map(rule => (rule.id, rule.directive))
-    == @model.map(((id, setting)) => (id, directive_of(setting)))
-  expect @filter.next_expiry()
-    == @model.filter_map(entry => entry.1.expires).min().map(due => Moment.from_seconds(due))
+  expect @filter.rules().map(rule => (rule.id, rule.directive)) == @listed()
+  expect @filter.next_expiry() == @model.settings
+    .filter_map(entry => entry.1.expires)
+    .min()
+    .map(due => Moment.from_seconds(due))
   for cache in @caches {
     expect @filter.sites_to_reconsider(cache.seen).sites
       == cache.due.keys().sorted().map(index => @sites[index].id)
