@@ -20,8 +20,14 @@ pub type Tally { enabling: Int, disabling: Int, forbidding: Int = 0 }
 pub fn Policy.tally(self, site: Site) -> Tally {
   claim @has_tally(site, result)
 
-  var tally = Tally { enabling: 0, disabling: 0, forbidding: count_forbidding(@limits, site) }
-  for group in @lineup.groups { tally = tally.plus(group.tally(site)) }
+  Tally { ..@lineup.tally(site), forbidding: count_forbidding(@limits, site) }
+}
+
+fn Lineup.tally(self, site: Site) -> Tally {
+  claim result.enabling == @count(site, true) and result.disabling == @count(site, false)
+
+  var tally = Tally { enabling: 0, disabling: 0 }
+  for group in @groups { tally = tally.plus(group.tally(site)) }
   tally
 }
 
@@ -33,12 +39,14 @@ pub fn Policy.retally(self, site: Site, before: Tally, change: Change) -> Tally 
 
   proof other_components_are_ignored(change, site)
   if not change.rules.any(rule => rule.directive.covers(site.component)) { return before }
+  var tally = before
+  if not change.limits.is_empty() { tally.forbidding += change.forbidding_gain(site) }
 
   // After most groups have gone, it's quicker to count the rest.
-  if change.edits.size > @lineup.groups.size { return @tally(site) }
-  var tally = before
-  tally.forbidding += count_forbidding(change.added_limits, site)
-  tally.forbidding -= count_forbidding(change.removed_limits, site)
+  if change.edits.size > @lineup.groups.size {
+    return Tally { ..@lineup.tally(site), forbidding: tally.forbidding }
+  }
+
   for at, one in change.edits {
     invariant tally.enabling == before.enabling + gain(change.edits[..at], site, true)
     invariant tally.disabling == before.disabling + gain(change.edits[..at], site, false)
@@ -47,6 +55,11 @@ pub fn Policy.retally(self, site: Site, before: Tally, change: Change) -> Tally 
   }
 
   tally
+}
+
+fn Change.forbidding_gain(self, site: Site) -> Int {
+  count = count_forbidding(@limits, site)
+  if @is_removal { -count } else { count }
 }
 
 fn count_forbidding(limits: [Rule], site: Site) -> Int {
@@ -80,8 +93,7 @@ pub spec fn Policy.has_tally(self, site: Site, tally: Tally) -> Bool {
 pub spec fn Policy.had_tally(self, site: Site, tally: Tally, change: Change) -> Bool {
   tally.enabling + gain(change.edits, site, true) == @lineup.count(site, true)
     and tally.disabling + gain(change.edits, site, false) == @lineup.count(site, false)
-    and tally.forbidding + count_forbidding(change.added_limits, site)
-      == count_forbidding(@limits, site) + count_forbidding(change.removed_limits, site)
+    and tally.forbidding + change.forbidding_gain(site) == count_forbidding(@limits, site)
 }
 
 pub spec fn Policy.follows(self, before: Policy, change: Change) -> Bool {

@@ -55,15 +55,14 @@ fn default_rule(level: Verbosity) -> Rule {
   Rule { id: default_id, directive: Directive { level } }
 }
 
-// The rules that were added or removed, and what that did to the lineup and the limits.
+// The rules that were added or removed, what that did to the lineup, and which of them are limits.
 pub type Change {
   pub readonly rules: List<Rule>,
   edits: List<Edit> = [],
-  added_limits: List<Rule> = [],
-  removed_limits: List<Rule> = [],
+  limits: List<Rule> = [],
+  is_removal: Bool = false,
 }
-  claim every rule in @added_limits { @rules.has(rule) }
-  claim every rule in @removed_limits { @rules.has(rule) }
+  claim every limit in @limits { @rules.has(limit) }
   claim every one in @edits {
     every rule: Rule {
       if one.moves(rule) { @rules.has(rule) }
@@ -82,7 +81,7 @@ pub fn Policy.add(edit self, take directive: Directive) -> Change {
   @rules.push(rule)
   if rule.directive.is_limit {
     @limits.push(rule)
-    Change { rules: [rule], added_limits: [rule] }
+    Change { rules: [rule], limits: [rule] }
   } else {
     Change { rules: [rule], edits: [@lineup.add(rule)] }
   }
@@ -100,7 +99,7 @@ pub fn Policy.remove_where(edit self, is_removed: pure fn(Rule) -> Bool) -> Chan
   removed_limits = @limits.filter(rule => is_removed(rule))
   @limits.retain(rule => not is_removed(rule))
   edits = @lineup.remove_where(rule => rule.id != default_id and is_removed(rule))
-  Change { rules: removed, edits, removed_limits }
+  Change { rules: removed, edits, limits: removed_limits, is_removal: true }
 }
 
 // The full check: whether a site's event is enabled inside these operations, and by which

@@ -50,7 +50,9 @@ pub fn Revision.start() -> Revision { Revision { number: 0 } }
 // The sites to reconsider, and the revision to ask from next time.
 pub data Listing { sites: List<SiteId>, revision: Revision }
 
-type Entry { site: Site, tally: Tally, changed_at: Revision }
+// The classification is kept beside its tally, so that `is_enabled` only has to read it.
+type Entry { site: Site, tally: Tally, classification: Classification, changed_at: Revision }
+  claim @classification == @tally.classification()
 
 pub type Filter { policy: Policy, entries: List<Entry>, pub readonly revision: Revision }
   // No stored tally is ever out of date.
@@ -140,7 +142,13 @@ pub fn Filter.register(edit self, take site: Site) -> SiteId {
 
   @revision.number += 1
   tally = @policy.tally(site)
-  @entries.push(Entry { site, tally, changed_at: @revision })
+  @entries.push(Entry {
+    site,
+    tally,
+    classification: tally.classification(),
+    changed_at: @revision,
+  })
+
   SiteId { index: @entries.size - 1 }
 }
 
@@ -161,7 +169,7 @@ pub fn Filter.classification(self, id: SiteId) -> Classification {
   claim (result is :never) == @policy.is_constant(@site(id), false)
 
   proof policies.tally_classifies(@policy, @site(id), @entries[id.index].tally)
-  @entries[id.index].tally.classification()
+  @entries[id.index].classification
 }
 
 // Gives the same answer as `check`, and only does that work if the site is conditional.
@@ -206,7 +214,7 @@ fn reclassify(edit entries: List<Entry>, edit revision: Revision, policy: Policy
   claim every entry in entries { policy.has_tally(entry.site, entry.tally) }
   claim every index, before in old entries {
     entries[index].site == before.site
-      and if entries[index].tally.classification() == before.tally.classification() {
+      and if entries[index].classification == before.classification {
         entries[index].changed_at == before.changed_at
       } else {
         entries[index].changed_at == revision and revision.number > old revision.number
@@ -216,9 +224,11 @@ fn reclassify(edit entries: List<Entry>, edit revision: Revision, policy: Policy
   if change.rules.is_empty() { return }
   revision.number += 1
   for edit entry in entries {
-    tally = policy.retally(entry.site, entry.tally, change)
-    if tally.classification() != entry.tally.classification() { entry.changed_at = revision }
-    entry.tally = tally
+    entry.tally = policy.retally(entry.site, entry.tally, change)
+    classification = entry.tally.classification()
+    if classification == entry.classification { continue }
+    entry.classification = classification
+    entry.changed_at = revision
   }
 }
 
@@ -238,7 +248,7 @@ spec fn Filter.records_changes_from(self, before: Filter) -> Bool {
     and (every index in before.entries.size..@entries.size { @has_changed(index, before.revision) })
     and every index, entry in before.entries {
       @entries[index].site == entry.site
-        and if @entries[index].tally.classification() == entry.tally.classification() {
+        and if @entries[index].classification == entry.classification {
           @entries[index].changed_at == entry.changed_at
         } else {
           @has_changed(index, before.revision)
