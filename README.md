@@ -43,12 +43,33 @@ or `parse` them from text, with a semicolon or a line break between them:
   string. There are no wildcards.
 - A directive with an expiry is an *override*, and one without is a *standing* directive.
 
-Of the directives that apply to an event, one decides, and it may turn detail up or down:
+Unless a limit applies to an event, one of the directives that do decides. It may turn detail up or
+down:
 1. An override beats a standing directive.
 2. Then more fields win, then naming an operation, and then the longer component.
 3. Then the newer one wins. The older one stays, and applies again if the newer one goes.
 
-So `db.keys=off` doesn't keep a component quiet under `debug for 10m` or `debug where customer=acme`.
+## Limits
+An operator can override any setting, so `db.keys=off` loses to `debug for 10m`. To keep a component
+quiet, give it a *limit*, which is a standing directive that nothing overrides:
+
+    limit [COMPONENT=]LEVEL
+
+    limit db.keys=off
+    limit db=warn; limit debug
+
+- A limit applies just to the events that it covers and that its level doesn't include. Those are
+  disabled, whatever other directives or the default say, and their sites are `:never`. So
+  `limit db=warn` stops info, debug and trace, and `limit db.keys=off` stops everything.
+- It has no say about any other event. It never enables one, and a looser limit doesn't lift a
+  stricter one.
+- When a limit applies, `check` names it, even if the event would have been disabled anyway. Of
+  several, it names the one with the longest component, and then the newest.
+- It's parsed, added, listed, printed and removed like any directive. `limit=debug` still sets a
+  component named "limit".
+- It takes no `in`, `where`, `for` or `until`, and `parse` refuses them. As a record, it's
+  `Directive { component: "db.keys", level: :off, is_limit: true }`. Giving that an operation, fields
+  or an expiry panics, so if you add those to what an operator typed, test `is_limit` first.
 
 ## Calls
 | Call | What it does |

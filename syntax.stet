@@ -1,6 +1,7 @@
 // Directives as an operator types them, separated by semicolons or line breaks:
 //
 //   [COMPONENT=]LEVEL [in OPERATION] [where FIELD=VALUE [and …]] [for DURATION | until TIME]
+//   limit [COMPONENT=]LEVEL
 
 part of directive
 
@@ -17,7 +18,8 @@ const terminators = ascii_set(";\n")
 // inside.
 Directive is Shown {
   fn text(self) -> Text {
-    var line = if @component.is_empty() { "" } else { "{spell(@component)}=" }
+    var line = if @is_limit { "limit " } else { "" }
+    if not @component.is_empty() { line.add("{spell(@component)}=") }
     line.add(@level.name)
     if not @operation.is_empty() { line.add(" in {spell(@operation)}") }
     for at, (name, value) in @fields {
@@ -58,6 +60,7 @@ pub fn parse(text: Str, now: Moment) -> List<Directive> fails ParseError {
 fn read_directive(edit scanner: Scanner, now: Moment) -> Directive {
   claim scanner.remaining() <= old scanner.remaining()
 
+  is_limit = eat_limit(edit scanner)
   var start = scanner.offset(), word = read_word(edit scanner, "a component or a level")
   var component = ""
   if eat_equals(edit scanner) {
@@ -68,6 +71,11 @@ fn read_directive(edit scanner: Scanner, now: Moment) -> Directive {
 
   level = Verbosity.from_name(word.lower_ascii())
     else fail scanner.error_at(start, "expected off, error, warn, info, debug or trace")
+  if is_limit {
+    if is_at_terminator(edit scanner) { return Directive { component, level, is_limit } }
+    fail scanner.error("a limit ends at its level, and takes no in, where, for or until")
+  }
+
   operation = if eat_keyword(edit scanner, "in") { read_operation(edit scanner) } else { "" }
   var fields = List<Field>()
   while eat_keyword(edit scanner, if fields.is_empty() { "where" } else { "and" }) {
@@ -174,6 +182,16 @@ fn eat_keyword(edit scanner: Scanner, keyword: Str) -> Bool {
   var ahead = scanner
   if ahead.eat_while(bare) != keyword { return false }
   ahead.skip_while(blanks)
+  scanner = ahead
+  true
+}
+
+// Before an equals sign, "limit" is the name of a component.
+fn eat_limit(edit scanner: Scanner) -> Bool {
+  claim scanner.remaining() <= old scanner.remaining()
+
+  var ahead = scanner
+  if not eat_keyword(edit ahead, "limit") or ahead.peek_byte() == '=' { return false }
   scanner = ahead
   true
 }

@@ -1,9 +1,104 @@
 // Limits, as another program would use them.
 import sim
 import tasks
-import verbosity { Context, Decision, Directive, Filter, Site }
+import verbosity { Classification, Context, Decision, Directive, Filter, Level, Site }
 
 const noon = Moment.from_seconds(1_800_000_000)
+
+fn load(edit filter: Filter, text: Str) {
+  for directive in verbosity.parse(text, noon) { _ = filter.add(directive) }
+}
+
+fn loaded(text: Str) -> Filter {
+  var filter = Filter.new(:info)
+  load(edit filter, text)
+  filter
+}
+
+// Registers a site, and returns its classification and its answer a minute later, inside a request
+// for acme.
+fn probe(edit filter: Filter, component: Str, level: Level) -> (Text, Classification) {
+  var context = Context.new()
+  _ = context.enter("request", [("customer", "acme")])
+  site = Site { component, level }
+  id = filter.register(site)
+  decision = filter.check(site, context, noon + 1m)
+  expect filter.is_enabled(id, context, noon + 1m) == decision.is_enabled
+  decider = match decision.directive {
+    some(named) => "{filter.directive(named) else panic("it was never removed")}"
+    none => "the default"
+  }
+
+  (
+    "{if decision.is_enabled { "enabled" } else { "disabled" }} by {decider}",
+    filter.classification(id),
+  )
+}
+
+test "a limit keeps a component quiet under any override" {
+  var filter = loaded(
+    "limit db.keys=off; debug for 10m; db.keys.rotate=trace in request where customer=acme for 10m"
+  )
+
+  expect probe(edit filter, "db.keys.rotate", each(Level.error, Level.debug))
+    == ("disabled by limit db.keys=off", :never)
+  expect probe(edit filter, "db.keystore", :debug)
+    == ("enabled by debug until 2027-01-15T08:10:00.000Z", :conditional)
+}
+
+test "a limit enables nothing, and leaves room for the levels that it includes" {
+  var filter = loaded("limit db=debug")
+  expect probe(edit filter, "db", :info) == ("enabled by the default", :always)
+  expect probe(edit filter, "db", :debug) == ("disabled by the default", :never)
+  expect probe(edit filter, "db", :trace) == ("disabled by limit db=debug", :never)
+
+  seen = filter.revision
+  load(edit filter, "db=trace where customer=acme")
+  expect filter.sites_to_reconsider(seen).sites
+      .map(id => (filter.site(id).level, filter.classification(id)))
+    == [(:debug, :conditional)]
+  expect probe(edit filter, "db", :debug)
+    == ("enabled by db=trace where customer=acme", :conditional)
+  expect probe(edit filter, "db", :trace) == ("disabled by limit db=debug", :never)
+}
+
+test "of the limits that apply, the longest component is named, and then the newest" {
+  var filter = loaded("trace; limit db=warn; limit db.pool=debug; limit db=info")
+  expect probe(edit filter, "db.pool", :warn) == ("enabled by trace", :always)
+  expect probe(edit filter, "db.pool", :info) == ("disabled by limit db=warn", :never)
+  expect probe(edit filter, "db.pool", :debug) == ("disabled by limit db=info", :never)
+  expect probe(edit filter, "db.pool", :trace) == ("disabled by limit db.pool=debug", :never)
+}
+
+test "adding and removing a limit lists just the sites that it reclassifies" {
+  var filter = loaded("db=debug; http=debug in request")
+  db = filter.register(Site { component: "db", level: :debug })
+  http = filter.register(Site { component: "http", level: :debug })
+  mail = filter.register(Site { component: "mail", level: :debug })
+  all = [db, http, mail, filter.register(Site { component: "db", level: :info })]
+  expect all.map(id => filter.classification(id)) == [:always, :conditional, :never, :always]
+
+  seen = filter.revision
+  limit = filter.add(verbosity.parse("limit info", noon)[0])
+  added = filter.sites_to_reconsider(seen)
+  expect added.sites == [db, http]
+  expect all.map(id => filter.classification(id)) == [:never, :never, :never, :always]
+
+  expect filter.remove(limit)
+  expect filter.sites_to_reconsider(added.revision).sites == [db, http]
+  expect all.map(id => filter.classification(id)) == [:always, :conditional, :never, :always]
+}
+
+test "a site stays never until the last limit that forbids it has gone" {
+  var filter = loaded("limit db=warn; limit db=warn; debug for 1m; debug in job for 1m; db=trace")
+  site = filter.register(Site { component: "db", level: :debug })
+  ids = filter.rules().map(rule => rule.id)
+  seen = filter.revision
+  expect filter.remove_expired(noon + 1m).size == 2 and filter.remove(ids[0])
+  expect filter.classification(site) == :never and filter.sites_to_reconsider(seen).sites == []
+  expect filter.remove(ids[1])
+  expect filter.classification(site) == :always and filter.sites_to_reconsider(seen).sites == [site]
+}
 
 test "a program can make a limit, and list and remove it like any directive" {
   var filter = Filter.new(:info)

@@ -24,6 +24,25 @@ expect reprinted(" INFO ;db = debug\r\n\nhttp=off;") == ["info", "db=debug", "ht
 expect reprinted("debug for 10 minutes ; warn") == ["debug until 2027-01-15T08:10:00.000Z", "warn"]
 expect reprinted("in=info in where where and=for") == ["in=info in where where and=for"]
 
+test "a limit" {
+  expect parse("limit db.keys=off; limit\twarn \r\nlimit limit = WARN", noon) == [
+    Directive { component: "db.keys", level: :off, is_limit: true },
+    Directive { level: :warn, is_limit: true },
+    Directive { component: "limit", level: :warn, is_limit: true },
+  ]
+
+  expect reprinted("limit limit=WARN") == ["limit limit=warn"]
+  typed = each(`limit "a b"=off`, "limit error", "limit for=info", "limit off=off")
+  expect reprinted(typed) == [typed]
+}
+
+test "limit is still a name anywhere else" {
+  expect parse(each("limit=debug", "limit = debug", "limit\t\r=debug", `"limit"=debug`), noon)
+    == [Directive { component: "limit", level: :debug }]
+  typed = each("limit=debug", "limits=off", "limit.db=off", "off in limit where limit=limit")
+  expect reprinted(typed) == [typed]
+}
+
 fn refusal(text: Str) -> (Int, Int, Text)? {
   _ = parse(text, noon) catch error { return (error.line, error.column, error.message) }
   none
@@ -50,11 +69,25 @@ test "a mistake is refused, with its place" {
     ("debug until noon", 13, "expected a time"),
     (`debug in "open\"`, 10, "never closed"),
     (`debug in "\q"`, 10, "JSON string"),
+    ("limit", 6, "expected a component or a level"),
+    ("limit; db=warn", 6, "expected a component or a level"),
+    ("limit\ndb=warn", 6, "expected a component or a level"),
+    ("limit db=loud", 10, "expected off, error"),
+    ("limit limit warn", 7, "expected off, error"),
+    ("limit warn  for 10m", 13, "a limit ends"),
+    ("LIMIT db=warn", 1, "expected off, error"),
+    (`"limit" db=warn`, 1, "expected off, error"),
   )
 
   expect refusal("warn\n{text}") is some((2, at, message))
     and at == column
     and message.contains(words)
+}
+
+test "a limit with a clause is refused at that word" {
+  clause = each("for 10m", "in request", "where customer=acme", "until 2027-01-06T12:00:00Z")
+  expect refusal("limit db=warn {clause}") is some((1, 15, message))
+    and message.contains("takes no in, where, for or until")
 }
 
 // Otherwise the first line would be left on for good.
@@ -72,9 +105,14 @@ test "what's printed reads back the same" (
   expect parse(directives.map(directive => "{directive}").join("\n"), noon) == directives
 }
 
+test "a printed limit reads back the same" (component: Text, level: Verbosity) {
+  limit = Directive { component, level, is_limit: true }
+  expect parse("{limit}", noon) == [limit]
+}
+
 const tokens: List<Text> = [
   "db", "debug", "debug ", "=", " in ", " where ", " and ", " for ", " until ", "10m", "a=b", "\"",
-  "\\", ";", "\n", " ", "é", "2027-01-06T12:00:00Z",
+  "\\", ";", "\n", " ", "é", "2027-01-06T12:00:00Z", "limit", "limit ",
 ]
 
 test "any text is either refused, or means the same once it's printed" (picks: List<u8>) {
