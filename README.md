@@ -96,8 +96,8 @@ that are made *afterward*. Don't pass them to any other, or keep them if you res
   after entry don't help to tell them apart.
 - A Filter panics at a site id or a revision that it hasn't reached. It takes any other id or
   revision for its own, so it may answer for the wrong site, remove the wrong directive, or leave
-  a cached site unlisted and wrong. **If you replace a Filter, as on reloading its directives, empty
-  each cache and start it again from `Revision.start()`.**
+  a cached site unlisted and wrong. **If you replace a Filter or roll it back, empty each cache and
+  start it again from `Revision.start()`.** To reload its directives, keep it, as Reloading shows.
 
 ## Caching
 To skip even the call and the clock, keep each site's classification where it's used. Start from
@@ -112,6 +112,21 @@ Any number of caches can follow one Filter. `:always` and `:never` also hold at 
 site whose answer depends on an override is `:conditional`, and the override ends on time without a
 timer. `remove_expired` then lets the site become `:always` or `:never` again. Only the answer is
 fixed, so ask `check` which directive gave it.
+
+## Reloading
+Reload on the same Filter, so that caches stay valid and an operator's overrides keep running. Read
+the new text first, then remove the standing directives, and add the new ones:
+
+```stet
+fn reload(edit filter: Filter, text: Str, now: Moment) {
+  directives = verbosity.parse(text, now)  // If the text has a mistake, nothing changes.
+  standing = filter.rules().filter(rule => rule.directive.expires is none)  // These include limits.
+  for rule in standing { _ = filter.remove(rule.id) }
+  for directive in directives { _ = filter.add(directive) }
+}
+```
+Then catch each cache up, as after any change. Midway there are no limits, so if tasks share the
+Filter, make the whole reload one call of its port, as tests/reload.tests does.
 
 ## Speed
 bench/main.stet measured these, with 10,000 sites and overrides that each cover 100 of them. The
