@@ -58,8 +58,8 @@ fn default_rule(level: Verbosity) -> Rule {
 // The rules that were added or removed, what that did to the lineup, and which of them are limits.
 pub type Change {
   pub readonly rules: List<Rule>,
-  edits: List<Edit> = [],
-  limits: List<Rule> = [],
+  pub readonly edits: List<Edit> = [],
+  pub readonly limits: List<Rule> = [],
   is_removal: Bool = false,
 }
   claim every limit in @limits { @rules.has(limit) }

@@ -360,7 +360,7 @@ fn is_another_operation(directive: Directive, operation: Operation) -> Bool {
 }
 
 // No standing directive can keep an operator from getting the level that they asked for, anywhere
-// under their component and inside their operation.
+// under their component and inside their operation, unless it's a limit that forbids the event.
 pub fn override_beats_standing_directives(
   edit filter: Filter,
   edit context: Context,
@@ -373,10 +373,107 @@ pub fn override_beats_standing_directives(
 
   claim result
 
+  is_forbidden = filter.rules().any(rule => forbids(rule.directive, site))
   id = filter.add(override)
   _ = context.enter(override.operation, override.fields)
   decision = filter.check(site, context, now)
+  if is_forbidden { return is_stopped_by_limit(filter, site, decision) }
   decision.directive == id and decision.is_enabled == override.level.allows(site.level)
+}
+
+// Until a limit is removed, whatever else changes, an event that it forbids is disabled in any
+// context and at any time. The full check names a limit, and the site is never enabled.
+pub fn limit_holds_until_removed(
+  edit filter: Filter,
+  limit: Directive,
+  changes: [Change],
+  id: SiteId,
+  context: Context,
+  now: Moment,
+) -> Bool {
+  require filter.is_registered(id) and forbids(limit, filter.site(id))
+
+  claim result
+
+  site = copy filter.site(id)
+  rule = Rule { id: filter.add(limit), directive: limit }
+  for change in changes {
+    invariant filter.is_registered(id) and filter.site(id) == site and filter.rules().has(rule)
+
+    if change == :remove(rule.id) { continue }
+    apply(edit filter, change)
+  }
+
+  is_stopped_by_limit(filter, site, filter.check(site, context, now))
+    and not filter.is_enabled(id, context, now)
+    and filter.classification(id) == :never
+}
+
+// The same holds for a site that's registered later or not at all, and the limit that's named has
+// the longest component, and then is the newest.
+pub proof fn closest_limit_is_named(
+  filter: Filter,
+  limit: Rule,
+  site: Site,
+  context: Context,
+  now: Moment,
+) {
+  require filter.rules().has(limit) and forbids(limit.directive, site)
+
+  claim is_stopped_by_limit(filter, site, filter.check(site, context, now))
+  claim every named in filter.rules() {
+    if filter.check(site, context, now).directive == named.id {
+      (named.directive.component.size, Int(named.id))
+        >= (limit.directive.component.size, Int(limit.id))
+    }
+  }
+}
+
+// For an event that a limit doesn't forbid, the answer and its directive are the same without it,
+// whatever was added before or after it.
+pub fn limit_leaves_other_events_alone(
+  edit filter: Filter,
+  limit: Rule,
+  site: Site,
+  context: Context,
+  now: Moment,
+) -> Bool {
+  require filter.rules().has(limit) and limit.directive.is_limit
+  require not forbids(limit.directive, site)
+
+  claim result
+
+  before = filter.check(site, context, now)
+  _ = filter.remove(limit.id)
+  filter.check(site, context, now) == before
+}
+
+// Adding a limit never enables an event, so it can't lift a stricter one.
+pub fn limit_enables_nothing(
+  edit filter: Filter,
+  limit: Directive,
+  site: Site,
+  context: Context,
+  now: Moment,
+) -> Bool {
+  require limit.is_limit and not filter.check(site, context, now).is_enabled
+
+  claim result
+
+  _ = filter.add(limit)
+  not filter.check(site, context, now).is_enabled
+}
+
+// This too is written apart from the package's own matching. Verbosity has `off` before the levels.
+fn forbids(directive: Directive, site: Site) -> Bool {
+  directive.is_limit
+    and not is_another_component(directive.component, site.component)
+    and Int(site.level) >= Int(directive.level)
+}
+
+fn is_stopped_by_limit(filter: Filter, site: Site, decision: Decision) -> Bool {
+  not decision.is_enabled
+    and filter.rules().any(rule => decision.directive == rule.id and forbids(rule.directive, site))
 }
 
 // No mix of directives drops a component's errors while it lets anything else of its through.

@@ -221,7 +221,7 @@ fn reclassify(edit entries: List<Entry>, edit revision: Revision, policy: Policy
       }
   }
 
-  if change.rules.is_empty() { return }
+  if change.edits.is_empty() and change.limits.is_empty() { return }
   revision.number += 1
   for edit entry in entries {
     entry.tally = policy.retally(entry.site, entry.tally, change)

@@ -4,7 +4,9 @@ part of policy
 
 proof fn other_components_are_ignored(change: Change, site: Site) {
   claim change.rules.any(rule => rule.directive.covers(site.component))
-    or (gain(change.edits, site, true) == 0 and gain(change.edits, site, false) == 0)
+    or (gain(change.edits, site, true) == 0
+      and gain(change.edits, site, false) == 0
+      and change.forbidding_gain(site) == 0)
 
   if change.rules.any(rule => rule.directive.covers(site.component)) { return }
   prove every one in change.edits {

@@ -1,4 +1,5 @@
-// Why a tally is enough: the rules that the lineup leaves exposed are just those that can decide.
+// Why a tally is enough: unless a limit forbids a site, the rules that the lineup leaves exposed
+// are just those that can decide.
 
 part of policy
 
@@ -8,12 +9,33 @@ pub proof fn tally_classifies(policy: Policy, site: Site, tally: Tally) {
   claim (tally.classification() is :always) == policy.is_constant(site, true)
   claim (tally.classification() is :never) == policy.is_constant(site, false)
 
-  only_exposed_rules_decide(policy, site)
-  exposed_rules_decide(policy, site)
+  if is_free(policy, site) {
+    only_exposed_rules_decide(policy, site)
+    exposed_rules_decide(policy, site)
+  } else {
+    limit_decides(policy, site)
+  }
+}
+
+// Whether no limit forbids the site.
+spec fn is_free(policy: Policy, site: Site) -> Bool {
+  every limit in policy.limits {
+    limit.allows(site) or not limit.directive.covers(site.component)
+  }
+}
+
+proof fn limit_decides(policy: Policy, site: Site) {
+  require not is_free(policy, site)
+
+  claim policy.is_constant(site, false) and not policy.is_constant(site, true)
+
+  prove not policy.decide(site, Context.new().operations, end_of_time).is_enabled
 }
 
 // Every answer comes from an exposed rule.
 proof fn only_exposed_rules_decide(policy: Policy, site: Site) {
+  require is_free(policy, site)
+
   claim policy.lineup.has_exposed(site, true) or policy.lineup.has_exposed(site, false)
   claim policy.lineup.has_exposed(site, true) or policy.is_constant(site, false)
   claim policy.lineup.has_exposed(site, false) or policy.is_constant(site, true)
@@ -31,11 +53,16 @@ proof fn only_exposed_rules_decide(policy: Policy, site: Site) {
 }
 
 proof fn winner_is_exposed(policy: Policy, site: Site, operations: [Operation], now: Moment) {
+  require is_free(policy, site)
+
   claim policy.lineup.has_exposed(site, policy.decide(site, operations, now).is_enabled)
 
   spec default = default_rule(policy.default_level)
   prove policy.lineup.has(default)
-  prove every rule in policy.rules { policy.lineup.has(rule) and comes_first(rule, default) }
+  prove every rule in policy.rules {
+    rule.directive.is_limit or (policy.lineup.has(rule) and comes_first(rule, default))
+  }
+
   prove every group in policy.lineup.groups {
     every rule in group.rules {
       if wins(rule, policy.rules, site, operations, now) { group.is_exposed(rule, site) }
@@ -45,6 +72,8 @@ proof fn winner_is_exposed(policy: Policy, site: Site, operations: [Operation], 
 
 // Each exposed rule gives its answer somewhere.
 proof fn exposed_rules_decide(policy: Policy, site: Site) {
+  require is_free(policy, site)
+
   claim every group in policy.lineup.groups {
     every rule in group.rules {
       if group.is_exposed(rule, site) { not policy.is_constant(site, not rule.allows(site)) }
@@ -56,6 +85,7 @@ proof fn exposed_rules_decide(policy: Policy, site: Site) {
 
 // It wins at its last moment, inside nothing but what it asks for.
 proof fn exposed_rule_decides(policy: Policy, site: Site, group: Group, rule: Rule) {
+  require is_free(policy, site)
   require policy.lineup.groups.has(group) and group.rules.has(rule) and group.is_exposed(rule, site)
 
   claim not policy.is_constant(site, not rule.allows(site))
@@ -65,7 +95,8 @@ proof fn exposed_rule_decides(policy: Policy, site: Site, group: Group, rule: Ru
 
   // Only a rival with the same scope could beat it there, and each of those has ended.
   prove every rival in policy.rules {
-    if rival.directive.is_in_scope(context.operations)
+    if not rival.directive.is_limit
+        and rival.directive.is_in_scope(context.operations)
         and not rival.directive.has_expired(now)
         and comes_first(rival, rule) {
       same_scope(rival.directive, rule.directive)
