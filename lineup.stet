@@ -141,9 +141,11 @@ fn Group.tally(self, site: Site) -> Tally {
   // Until this moment, a stronger rule applies to the site.
   var hidden_until = start_of_time
   for at, rule in @rules {
-    // Each flag is right for the rules so far.
+    // The first flag is right for the rules so far.
     invariant can_enable
       == any done in @rules[..at] { @is_exposed(done, site) and done.allows(site) }
+
+    // So is the second.
     invariant can_disable
       == any done in @rules[..at] { @is_exposed(done, site) and not done.allows(site) }
 

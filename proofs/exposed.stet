@@ -48,6 +48,7 @@ proof fn only_exposed_rules_decide(policy: Policy, site: Site) {
       policy.lineup.has_exposed(site, policy.decide(site, context.operations, now).is_enabled)
     }
   } by {
+    // The rule that wins there is exposed.
     winner_is_exposed(policy, site, context.operations, now)
   }
 }
