@@ -34,7 +34,14 @@ fn time_loading(pile_up: Bool, limit: Duration) -> Duration {
 }
 
 // The directives that are there already.
-type Crowd = customers | operations | overrides | hidden_pairs | replaced_levels | late_silence
+type Crowd =
+  | customers
+  | operations
+  | overrides
+  | hidden_pairs
+  | replaced_levels
+  | late_silence
+  | limits
 
 fn line_of(crowd: Crowd, index: Int) -> Text {
   match crowd {
@@ -44,6 +51,7 @@ fn line_of(crowd: Crowd, index: Int) -> Text {
     :hidden_pairs => "{if index % 2 == 0 { "debug" } else { "info" }} where customer=c{index / 2}"
     :replaced_levels => if index % 2 == 0 { "debug" } else { "info" }
     :late_silence => if index > 0 { "info where customer=c{index}" } else { "off in health_check" }
+    :limits => "limit service{index % 100}=debug"
   }
 }
 
@@ -54,6 +62,8 @@ const changes: List<Text> = [
   "trace in request for 1m",
   "debug where customer=new; info where customer=new",
   "trace",
+  "limit warn",
+  "trace for 1m; trace in request for 1m",
 ]
 
 fn crowded(crowd: Crowd, size: Int) -> Filter {
