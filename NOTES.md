@@ -1,7 +1,12 @@
 # Notes
 
 ## Open questions
-None.
+- **Is it all right that Directive has a new field?** `parse` and `add` have to carry limits as they
+  are, so a Directive now has `is_limit`, which is false by default. Stet makes a caller add `..` to
+  a pattern that lists all five old fields. A caller that proves its guards, and gives an operation,
+  fields or an expiry to a Directive that it didn't build, has to test `is_limit` first. The
+  alternative is to leave Directive alone, and give limits their own type and calls, but then
+  README.md's loop wouldn't load them.
 
 ## Rules that must always hold
 1. If I was told that a site is always or never enabled, a full check says the same, in every

@@ -142,22 +142,33 @@ and the sites once. For each site that it covers, it also looks at the directive
 operation and fields. So directives for thousands of customers are cheap to add, but a change is
 slow if it shares its operation and fields with thousands of others, and covers thousands of sites.
 A directive that a newer one hides costs as much as any other, so remove the ones that you've
-replaced.
+replaced. Limits add nothing to what another change costs for each site.
 
 ## What's proved
 Caching:
-- After any changes to one Filter, a site that was classified as always or never agrees with the
-  full check in every context and at every time, unless it's listed for reconsideration.
+- After any changes to one Filter, including to its limits, a site that was classified as always or
+  never agrees with the full check in every context and at every time, unless it's listed for
+  reconsideration.
 - A site is conditional only if its answer can vary, and is listed just if it's new or was
   reclassified. A new cache hears of every site. `is_enabled` always agrees with `check`.
 
 Deciding:
-- The directive that `check` names applies to the event, comes first by the three steps above, and
-  gives the answer by the order of the levels above. If none applies, the default gives it.
-- A lone override takes effect in its component and operation, whatever the standing directives say.
+- The directive that `check` names applies to the event, and gives the answer by the order of the
+  levels above. Unless a limit applies, it comes first by the three steps above. If none applies, the
+  default gives the answer.
+- A lone override takes effect in its component and operation, whatever the standing directives say,
+  except where a limit applies.
 - A component's errors are enabled wherever any of its other events are.
 - Adding a directive, or removing it again, changes no answer for another component, or where no one
   operation has its name and all its fields.
+
+Limits:
+- Until a limit is removed, an event that it forbids is disabled in every context and at every time,
+  and its site is never, whatever else is added or removed.
+- `check` then names a limit that forbids the event: the one with the longest component, and then
+  the newest.
+- For an event that a limit doesn't forbid, the answer and the deciding directive are the same
+  without it. Adding a limit never enables an event.
 
 Leaving:
 - After you leave an operation, every answer is that of a context which never entered it, whatever
@@ -180,11 +191,14 @@ The promises that span several calls are in proved.stet. They're about calls tha
 the claims of Stet's own libraries as given.
 
 ### What's only tested, or checked at run time
-- What directives parse to and print as is only tested.
+- What directives, including limits, parse to and print as is only tested. So is the reload example.
+- A limit with an operation, fields or an expiry is caught where it's made, by the compiler or by a
+  panic.
 - That a Context ignores another's id is only tested. It rests on a 64-bit hash of the name and
   fields, which guards against accidents and not against an attacker.
-- The cost of a change is only tested. The scripts in test/ fail if hidden directives, or 2,000 for
-  other operations and customers, make one five times slower. Nothing checks the figures under Speed.
+- The cost of a change is only tested. The scripts in test/ fail if hidden directives, 2,000 limits,
+  or 2,000 directives for other operations and customers make one five times slower. Nothing checks
+  the figures under Speed.
 - Tests compare the package with a slow model that has three caches, and run it with tasks that
   share a Filter. They're all that checks that a listing is in order, with no site twice.
 - A site id or a revision that a Filter hasn't reached is caught at run time, by a panic.
