@@ -190,6 +190,8 @@ fn eat_keyword(edit scanner: Scanner, keyword: Str) -> Bool {
 fn eat_limit(edit scanner: Scanner) -> Bool {
   claim scanner.remaining() <= old scanner.remaining()
 
+  // This saves scanning the first word of every other directive twice.
+  if not scanner.rest.starts_with("limit") { return false }
   var ahead = scanner
   if not eat_keyword(edit ahead, "limit") or ahead.peek_byte() == '=' { return false }
   scanner = ahead
