@@ -164,9 +164,12 @@ test "the package agrees with the model" (
   first_place: Place,
   steps: List<Step>,
 ) {
+  // In a long run, limits soon stop most sites, which would hide a mistake in the other directives.
+  has_limits = each(false, true)
   var world = World {}, context = Context.new()
   opening: List<Step> = [:register(first_place), :catch_up(:first), :catch_up(:second)]
   for step in opening + settings.map(setting => Step.add(setting)) + steps {
+    if step is :add_limit(_) and not has_limits { continue }
     world.take_step(edit context, step)
     world.expect_agreement(context)
   }
