@@ -1,19 +1,19 @@
 # Notes
 
 ## Open questions
-- **Is it all right that Directive has a new field?** `parse` and `add` have to carry limits as they
-  are, so a Directive now has `is_limit`, which is false by default. Stet makes a caller add `..` to
-  a pattern that lists all five old fields. A caller that proves its guards, and gives an operation,
-  fields or an expiry to a Directive that it didn't build, has to test `is_limit` first. The
-  alternative is to leave Directive alone, and give limits their own type and calls, but then
-  README.md's loop wouldn't load them.
+- **Should every directive print a whole second without `.000`?** The ticket for steps has one with
+  several steps print `until 2027-01-06T12:00:00Z` as it was typed. But directives have always
+  printed `12:00:00.000Z`, and today's calls have to work unchanged. To do both, only a directive
+  with several steps leaves out `.000`. One form for all would be tidier, but would change what
+  existing programs print. Both forms parse to the same time.
 
 ## Rules that must always hold
 1. If I was told that a site is always or never enabled, a full check says the same, in every
    context and at every time, until that site is listed for reconsideration. That also holds as
-   limits come and go.
+   limits come and go, and whatever the nesting and the event's fields.
 2. Leaving an operation removes exactly the detail that it enabled. Every answer is then what it
-   would be if I had never entered it, whatever else I did in between.
+   would be if I had never entered it, whatever else I did in between. That holds for any
+   operation of a chain, left in any order.
 3. Once an override has expired, every answer is what it would be if I had never added it, whether
    or not I've cleaned it up.
 4. A directive for one component, operation or customer changes nothing for any other.
@@ -22,27 +22,36 @@
 6. A site is only conditional if its answer really can vary, and is only listed if its
    classification changed.
 7. Directives that newer ones hide slow a change down no more than any others do.
-8. Directives for other operations or customers add nothing to what a change costs for each site.
+8. Directives with other steps add nothing to what a change costs for each site.
 9. While a limit stands, no event that it forbids is enabled, in any context, at any time, whatever
    else is added or removed.
 10. For an event that a limit doesn't forbid, the answer and the deciding directive are what they
     would be without that limit.
+11. A directive is in scope just when its steps match separate open operations, in the order that
+    they were entered. So adding a step never makes it apply where it didn't.
+12. An event's fields count as one more operation, which has no name and is entered last. They
+    affect no other event.
+13. For each directive, a check's time grows no faster than the operations and the steps together.
 
 ## Other rules
 - A limit forbids the events that it covers and that its level doesn't include. The full check names
   it even if the event would have been disabled anyway. Of several, it names the one with the longest
   component, and then the newest.
-- A limit has no operation, fields or expiry. Text that gives it one is refused at that word, and a
-  program that gives it one panics before the limit can reach a Filter.
+- A limit has no steps or expiry. Text that gives it one is refused at that word, and a program that
+  gives it one panics before the limit can reach a Filter.
+- Directive has the fields `is_limit` and `later_steps`, so a pattern that doesn't list them needs
+  `..`. A program has to test `is_limit` before it adds a scope or an expiry to a directive.
+- No step among several is empty. A program that makes one panics, as it does if it clears
+  `operation` and `fields` and leaves `later_steps`.
+- `then` is only a keyword in lower case, without quotes, and after a step.
 - `limit` is only a keyword in lower case, without quotes, and with no `=` after it.
 - If no limit applies, one directive decides: an override beats a standing directive, then the more
   specific one wins, and then the newer one. So `db.keys=off` loses to `debug for 10m`.
 - A directive sets the level either way, so it may turn detail down. `db=debug for 10m` turns a
   standing `db.pool=trace` down for those ten minutes, and leaving an operation that a directive
   silences brings the detail back.
-- A directive tests the fields of one enclosing operation, which has to have all of them, and the
-  directive's operation name if it gives one. An event's own fields aren't tested, unless the caller
-  enters an operation that has them.
+- A step tests one operation, which has to have all of its fields, and its name if it gives one. It
+  doesn't matter when a field was set. Only a last step without `in` can match an event's fields.
 - A site whose answer depends on an override is conditional, even while the override enables it.
 - A cache needn't survive its Filter being replaced or rolled back, and has to start again. Reloading
   on the same Filter keeps the caches and the running overrides.
@@ -55,7 +64,11 @@
 - Names and values are compared exactly, byte by byte. Only a level may be typed in any case.
 - An operation may have several values for one field, and a directive matches any of them.
   `set_field` replaces them all.
-- A field that's repeated in a directive counts once toward its precedence.
+- A directive is more specific if it has more fields, summed over its steps, then if more of its
+  steps name an operation, and then if its component is longer. A field that's repeated counts once
+  within a step, and again in another step. The number of steps doesn't count in itself.
+- `Directive.precedence` keeps its type, so it only says whether any step names an operation.
+  `Rule.outranks` counts those steps, and gives the order that decides.
 - Leaving an operation twice, or setting a field on one that was left, does nothing.
 - `inside` only leaves its own operation, so one that its work entered by hand and didn't leave stays.
 - A copy of a Context is independent, so it stays inside an operation that the original leaves.
