@@ -1,6 +1,6 @@
 // One directive, and the events that it applies to.
 
-part syntax
+part steps, syntax
 
 import json
 import scan { ParseError, Scanner }
@@ -8,14 +8,16 @@ import time
 import ./context { Field, Operation }
 import ./level { Verbosity }
 
-// Sets the verbosity of some components, perhaps only inside an operation or for a while.
+// Sets the verbosity of some components, perhaps only inside some operations or for a while.
 pub data Directive {
   // A prefix that ends between two parts of a name. If it's empty, it covers every component.
   component: Text = "",
-  // The name of an enclosing operation. If it's empty, one of any name can supply the fields.
+  // These two are the first step, if there is one. It asks for an enclosing operation with this
+  // name, or any name if that's empty, and with all of these fields.
   operation: Text = "",
-  // One enclosing operation has to have all of these.
   fields: List<Field> = [],
+  // The steps after the first, outermost first.
+  later_steps: List<Step> = [],
   level: Verbosity,
   // The first moment at which it no longer applies. A directive that has one is an override, and
   // one that doesn't is a standing directive.
@@ -25,7 +27,9 @@ pub data Directive {
   is_limit: Bool = false,
 }
   where not is_limit or (operation.is_empty() and fields.is_empty() and expires is none),
-    "a limit can't have an operation, fields or an expiry"
+    "a limit can't have an operation, fields or an expiry",
+    later_steps.is_empty() or not operation.is_empty() or not fields.is_empty(),
+    "later steps need a first one, with an operation or a field"
 
 // Whether the directive's prefix covers a component. "db" covers "db", "db.pool", "db/pool" and
 // "db::pool", but not "dbus" or "db_pool".
@@ -45,35 +49,6 @@ pub fn Directive.covers(self, component: Str) -> Bool {
 
 fn is_separator(byte: u8) -> Bool { byte is '.' | '/' | ':' }
 
-// Whether it only applies inside some operation.
-pub fn Directive.is_scoped(self) -> Bool { not @operation.is_empty() or not @fields.is_empty() }
-
-// Whether an operation with this name and these fields is one that the directive asks for.
-pub fn Directive.selects(self, name: Str, fields: [Field]) -> Bool {
-  claim result
-    == ((@operation == "" or @operation == name) and every field in @fields { fields.has(field) })
-
-  (@operation.is_empty() or @operation == name) and @fields.all(field => fields.has(field))
-}
-
-pub fn Directive.is_in_scope(self, operations: [Operation]) -> Bool {
-  claim result
-    == ((@operation == "" and @fields.size == 0)
-      or any operation in operations { @selects(operation.name, operation.fields) })
-
-  not @is_scoped() or operations.any(operation => @selects(operation.name, operation.fields))
-}
-
-// Whether the two ask for the same operation and fields, and are both overrides or both standing.
-pub fn Directive.has_same_scope(self, other: Directive) -> Bool {
-  claim result == same_scope(self, other)
-
-  (@expires is none) == (other.expires is none)
-    and @operation == other.operation
-    and @fields.all(field => other.fields.has(field))
-    and other.fields.all(field => @fields.has(field))
-}
-
 pub fn Directive.has_expired(self, now: Moment) -> Bool {
   claim result == (@expires is some(expiry) and now >= expiry)
 
@@ -88,15 +63,28 @@ pub fn Directive.applies(self, component: Str, operations: [Operation], now: Mom
   @covers(component) and not @has_expired(now) and @is_in_scope(operations)
 }
 
-// Of the directives that apply to an event, the one with the greatest precedence decides. The
+// Of the directives that apply to an event, the one with the greatest rank decides. The
 // parts are compared in order. Being an override comes first, so that nothing in the standing
 // configuration can keep an operator from seeing what they asked for, short of a limit. Limits are
 // only compared with one another, since `Rule.outranks` puts them before all the rest.
-pub fn Directive.precedence(self) -> (Bool, Int, Bool, Int) {
-  (@expires is not none, count_distinct(@fields), not @operation.is_empty(), @component.size)
+pub fn Directive.rank(self) -> (Bool, Int, Int, Int) {
+  var field_count = count_distinct(@fields), name_count = Int(not @operation.is_empty())
+  for step in @later_steps {
+    field_count += count_distinct(step.fields)
+    name_count += Int(not step.operation.is_empty())
+  }
+
+  (@expires is not none, field_count, name_count, @component.size)
 }
 
-// Repeating a field doesn't make a directive any more specific.
+// This is for programs that were written before steps. It only says whether any step names an
+// operation, and not how many do, so compare directives that have several steps by `rank`.
+pub fn Directive.precedence(self) -> (Bool, Int, Bool, Int) {
+  (is_override, field_count, name_count, component_size) = @rank()
+  (is_override, field_count, name_count > 0, component_size)
+}
+
+// Repeating a field doesn't make a step any more specific.
 fn count_distinct(fields: [Field]) -> Int {
   claim result == without_repeats(fields).size
 
@@ -110,11 +98,11 @@ fn count_distinct(fields: [Field]) -> Int {
 
 // These definitions are only used by claims.
 
-pub spec fn same_scope(a: Directive, b: Directive) -> Bool {
-  (a.expires is none) == (b.expires is none)
-    and a.operation == b.operation
-    and every field: Field { a.fields.has(field) == b.fields.has(field) }
+pub spec fn total_fields(steps: [Step]) -> Int {
+  steps.sum(step => without_repeats(step.fields).size)
 }
+
+pub spec fn total_names(steps: [Step]) -> Int { steps.count(step => step.operation != "") }
 
 pub spec fn without_repeats(fields: [Field]) -> [Field] {
   claim result.all_distinct(field => field)

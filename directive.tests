@@ -43,6 +43,34 @@ test "fields alone select an operation of any name" {
   expect not is_in_scope(directive, [])
 }
 
+test "steps match separate operations in order, with any others around them" {
+  directive = Directive {
+    operation: "request",
+    later_steps: [Step { fields: [acme] }],
+    level: :off,
+  }
+
+  expect is_in_scope(directive, [("job", []), ("request", []), ("", []), ("a", [acme]), ("b", [])])
+  expect is_in_scope(directive, [("query", [acme]), ("request", [acme]), ("request", [acme])])
+  expect not is_in_scope(directive, [("query", [acme]), ("request", [])])
+  expect not is_in_scope(directive, [("request", [acme])])
+}
+
+test "steps can be read as one list" {
+  first = Step { operation: "request", fields: [acme] }
+  later = Step { operation: "query" }
+  single = Directive { operation: "request", fields: [acme], level: :debug }
+  expect Directive { level: :debug }.steps() == [] and single.steps() == [first]
+  expect Directive { ..single, later_steps: [later] }.steps() == [first, later]
+}
+
+test "precedence keeps its form" {
+  directive = Directive { component: "db", fields: [acme, acme], level: :debug }
+  expect directive.precedence() == (false, 1, false, 2)
+  expect Directive { ..directive, operation: "job", expires: noon }.precedence()
+    == (true, 1, true, 2)
+}
+
 test "an override ends at the moment of its expiry" {
   directive = Directive { level: :debug, expires: noon }
   expect directive.applies("db", [], noon - 1us)

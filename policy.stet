@@ -3,7 +3,7 @@
 part classifying, lineup, proofs/edits, proofs/exposed
 
 import ./context { Context, Field, Operation }
-import ./directive { Directive, same_scope, without_repeats }
+import ./directive { Directive, same_scope, steps_of, total_fields, total_names, without_repeats }
 import ./level { Level, Verbosity }
 
 // A place in a program that emits events.
@@ -139,12 +139,12 @@ pub fn Rule.applies(self, site: Site, operations: [Operation], now: Moment) -> B
     and not (@directive.is_limit and @allows(site))
 }
 
-// A limit outranks any other directive. Of two with the same precedence, the newer one wins.
+// A limit outranks any other directive. Of two with the same rank, the newer one wins.
 pub fn Rule.outranks(self, other: Rule) -> Bool {
   claim result == comes_first(self, other)
 
   if @directive.is_limit != other.directive.is_limit { return @directive.is_limit }
-  (@directive.precedence(), Int(@id)) > (other.directive.precedence(), Int(other.id))
+  (@directive.rank(), Int(@id)) > (other.directive.rank(), Int(other.id))
 }
 
 // What it means for a decision to be right. These definitions are only used by claims.
@@ -167,7 +167,7 @@ pub spec fn Policy.is_right(
   }
 }
 
-// README.md's limits and three steps, in its own order and without `Directive.precedence`.
+// README.md's limits and three rules, in its own order and without `Directive.rank`.
 spec fn comes_first(rule: Rule, rival: Rule) -> Bool {
   a = rule.directive
   b = rival.directive
@@ -181,10 +181,11 @@ spec fn comes_first(rule: Rule, rival: Rule) -> Bool {
   // 1. An override beats a standing directive.
   if (a.expires is none) != (b.expires is none) { return b.expires is none }
 
-  // 2. Then more fields win, then naming an operation, and then the longer component.
-  (a_count, b_count) = (without_repeats(a.fields).size, without_repeats(b.fields).size)
-  if a_count != b_count { return a_count > b_count }
-  if (a.operation == "") != (b.operation == "") { return b.operation == "" }
+  // 2. Then more fields win, then more steps that name an operation, and then the longer component.
+  (a_fields, b_fields) = (total_fields(steps_of(a)), total_fields(steps_of(b)))
+  if a_fields != b_fields { return a_fields > b_fields }
+  (a_names, b_names) = (total_names(steps_of(a)), total_names(steps_of(b)))
+  if a_names != b_names { return a_names > b_names }
   if a.component.size != b.component.size { return a.component.size > b.component.size }
 
   // 3. Then the newer one wins. `add` claims that it has the greater id.

@@ -1,4 +1,5 @@
 import ./context { Context, Field }
+import ./directive { Step }
 
 const noon = Moment.from_seconds(1_800_000_000)
 const acme: Field = ("customer", "acme")
@@ -43,6 +44,30 @@ test "precedence doesn't depend on the order of adding" {
   winner = Directive { ..weakest_first[stronger], level: :debug }
   expect decide([winner, loser]) == Decision { is_enabled: true, directive: DirectiveId(1) }
   expect decide([loser, winner]) == Decision { is_enabled: true, directive: DirectiveId(2) }
+}
+
+test "fields are summed over the steps, and then the steps that name an operation count" {
+  var context = Context.new()
+  for _ in 0..3 { _ = context.enter("retry", [acme, europe]) }
+  retry = Step { operation: "retry" }
+  for_acme = Step { fields: [acme, acme] }
+  weakest_first: List<Directive> = [
+    Directive { component: "db", operation: "retry", level: :off },
+    Directive { operation: "retry", later_steps: [retry], level: :off },
+    Directive { operation: "retry", later_steps: [retry, retry], level: :off },
+    Directive { fields: [acme], level: :off },
+    Directive { operation: "retry", later_steps: [for_acme], level: :off },
+    Directive { component: "db", operation: "retry", fields: [acme], level: :off },
+    Directive { fields: [acme], later_steps: [retry, retry], level: :off },
+    Directive { fields: [acme], later_steps: [for_acme], level: :off },
+    Directive { component: "db", fields: [acme, europe], level: :off },
+    Directive { level: :off, expires: noon + 1m },
+  ]
+
+  stronger = each(1..weakest_first.size)
+  policy = policy_of([weakest_first[stronger], weakest_first[each(0..stronger)]])
+  expect policy.decide(Site { component: "db", level: :debug }, context.operations, noon).directive
+    == DirectiveId(1)
 }
 
 test "the newer of two equals wins, even if it turns detail down" {
@@ -114,6 +139,27 @@ test "a directive that's hidden for all of its life doesn't make a site conditio
 test "the order and the repeats of its fields don't keep a directive from being hidden" {
   hidden = Directive { fields: [acme, europe], level: :debug }
   expect classify([hidden, Directive { fields: [europe, acme, europe], level: :info }]) == :never
+}
+
+test "only a directive with the very same steps hides one that has several" {
+  query = Step { operation: "query", fields: [acme, europe] }
+  retry = Step { operation: "retry" }
+  chain = Directive { operation: "request", later_steps: [retry, query], level: :debug }
+  quiet = Directive { ..chain, level: :info }
+  same: List<Step> = [retry, Step { ..query, fields: [europe, acme, europe] }]
+  expect classify([chain, Directive { ..quiet, later_steps: same }]) == :never
+
+  later_steps: List<Step> = each(
+    [],
+    [query],
+    [query, retry],
+    [retry, query, retry],
+    [retry, Step { ..query, operation: "job" }],
+    [retry, Step { ..query, fields: [acme] }],
+    [Step { ..retry, fields: [acme] }, Step { ..query, fields: [europe] }],
+  )
+
+  expect classify([chain, Directive { ..quiet, later_steps }]) == :conditional
 }
 
 test "a longer component only hides a directive from the sites that it covers" {

@@ -24,6 +24,7 @@ pub type OperationId = contexts.OperationId
 pub type ParseError = scan.ParseError
 pub type Rule = policies.Rule
 pub type Site = policies.Site
+pub type Step = directives.Step
 pub type Verbosity = levels.Verbosity
 
 // Reads directives as an operator types them, as in

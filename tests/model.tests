@@ -1,5 +1,6 @@
 // Compares the package with a slow model, in a world so small that directives often overlap and a
 // site can be classified by trying every situation. The model calls nothing of the package's.
+import arrays
 import verbosity {
   Classification, Context, Decision, Directive, DirectiveId, Field, Filter, Level, OperationId,
   Revision, Site, SiteId, Verbosity,
@@ -33,8 +34,14 @@ data Setting { component: Component, scope: Scope, verbosity: Verbosity, expires
 data Limit { component: Component, verbosity: Verbosity }
 data Place { component: Component, level: Level }
 
+// The steps after a Setting's own scope. An empty one is left out, since no directive can have it.
+type Later = List<Scope> where it.size <= 2
+
+// A Setting that was added, with all of its steps.
+data Added { id: DirectiveId, setting: Setting, steps: List<Scope> }
+
 // The directives of each kind, oldest first.
-data Model { settings: List<(DirectiveId, Setting)> = [], limits: List<(DirectiveId, Limit)> = [] }
+data Model { settings: List<Added> = [], limits: List<(DirectiveId, Limit)> = [] }
 
 const default_level = Verbosity.info
 
@@ -47,15 +54,24 @@ fn covers(prefix: Component, place: Place) -> Bool {
 // Verbosity has `off` before the levels.
 fn includes(verbosity: Verbosity, place: Place) -> Bool { Int(place.level) < Int(verbosity) }
 
-fn applies(setting: Setting, place: Place, scopes: [Scope], now: Int) -> Bool {
-  wanted = setting.scope
-  is_covered = covers(setting.component, place)
-  is_inside = (wanted.name == :unnamed and wanted.pairs.is_empty()) or scopes.any(scope => {
-    (wanted.name == :unnamed or wanted.name == scope.name)
-      and wanted.pairs.all(pair => scope.pairs.has(pair))
-  })
+// Tries every way of giving each step its own operation, after the one for the step before.
+fn is_inside(steps: [Scope], scopes: [Scope]) -> Bool {
+  wanted = steps.first() else return true
+  for at, scope in scopes {
+    if (wanted.name == :unnamed or wanted.name == scope.name)
+        and wanted.pairs.all(pair => scope.pairs.has(pair))
+        and is_inside(steps[1..], scopes[at + 1..]) {
+      return true
+    }
+  }
 
-  is_covered and is_inside and now < (setting.expires else Int.max_value())
+  false
+}
+
+fn applies(added: Added, place: Place, scopes: [Scope], now: Int) -> Bool {
+  covers(added.setting.component, place)
+    and now < (added.setting.expires else Int.max_value())
+    and is_inside(added.steps, scopes)
 }
 
 fn decide(model: Model, place: Place, scopes: [Scope], now: Int) -> Decision {
@@ -66,14 +82,14 @@ fn decide(model: Model, place: Place, scopes: [Scope], now: Int) -> Decision {
   forbidding.sort_by(((_, limit)) => limit.component.text.size)
   if forbidding.last() is some((id, _)) { return Decision { is_enabled: false, directive: id } }
 
-  var matching = model.settings.filter(((_, setting)) => applies(setting, place, scopes, now))
-  matching.sort_by(((_, setting)) => setting.component.text.size)
-  matching.sort_by(((_, setting)) => setting.scope.name != :unnamed)
-  matching.sort_by(((_, setting)) => Pair.all.count(pair => setting.scope.pairs.has(pair)))
-  matching.sort_by(((_, setting)) => setting.expires is not none)
+  var matching = model.settings.filter(added => applies(added, place, scopes, now))
+  matching.sort_by(added => added.setting.component.text.size)
+  matching.sort_by(added => added.steps.count(step => step.name != :unnamed))
+  matching.sort_by(added => added.steps.sum(step => Pair.all.count(pair => step.pairs.has(pair))))
+  matching.sort_by(added => added.setting.expires is not none)
 
-  verbosity = matching.last()?.1.verbosity else default_level
-  Decision { is_enabled: includes(verbosity, place), directive: matching.last()?.0 }
+  verbosity = matching.last()?.setting.verbosity else default_level
+  Decision { is_enabled: includes(verbosity, place), directive: matching.last()?.id }
 }
 
 const pair_sets: List<Pairs> = [
@@ -87,8 +103,9 @@ const pair_sets: List<Pairs> = [
   [:acme, :bolt, :europe],
 ]
 
-// Tries every time with no operation and with each single one. Deeper contexts are left to the
-// steps, which check each cached answer where they stand.
+// Tries every time with no operation, with each single one, and with those that each chain asks
+// for. Other contexts are left to the steps, which check each cached answer where they stand, and
+// to the test that tries every short one.
 fn classify(model: Model, place: Place) -> Classification {
   var answers = Set<Bool>()
   for now in -1..=3 {
@@ -98,16 +115,31 @@ fn classify(model: Model, place: Place) -> Classification {
         answers.add(decide(model, place, [Scope { name, pairs }], now).is_enabled)
       }
     }
+
+    for added in model.settings {
+      if added.steps.size > 1 {
+        answers.add(decide(model, place, added.steps, now).is_enabled)
+      }
+    }
   }
 
+  classification_of(answers)
+}
+
+fn classification_of(answers: Set<Bool>) -> Classification {
   if answers.size == 2 { :conditional } else if answers.has(true) { :always } else { :never }
 }
 
-fn directive_of(setting: Setting) -> Directive {
+fn directive_of(setting: Setting, steps: [Scope]) -> Directive {
+  first = steps.first() else Scope { name: :unnamed, pairs: [] }
   Directive {
     component: setting.component.text,
-    operation: setting.scope.name.text,
-    fields: fields_of(setting.scope),
+    operation: first.name.text,
+    fields: fields_of(first),
+    later_steps: steps[min(1, steps.size)..].map(step => verbosity.Step {
+      operation: step.name.text,
+      fields: fields_of(step),
+    }),
     level: setting.verbosity,
     expires: setting.expires.map(second => Moment.from_seconds(second)),
   }
@@ -125,6 +157,7 @@ type Follower = first | second | third
 // A Pick chooses among all the directives or operations so far, including those that have gone.
 type Step =
   | add(Setting)
+  | add_chain(Setting, Later)
   | add_limit(Limit)
   | remove(Pick)
   | remove_expired(Second)
@@ -164,6 +197,8 @@ test "the package agrees with the model" (
   first_place: Place,
   steps: List<Step>,
 ) {
+  set_time_limit(120s)
+
   // In a long run, limits soon stop most sites, which would hide a mistake in the other directives.
   has_limits = each(false, true)
   var world = World {}, context = Context.new()
@@ -195,15 +230,62 @@ test "the package agrees with the model as limits come and go" (
   }
 }
 
+// With so few kinds of operation, chains often match, nearly match or hide one another.
+const few_scopes: List<Scope> = [
+  Scope { name: :unnamed, pairs: [] },
+  Scope { name: :unnamed, pairs: [:acme] },
+  Scope { name: :request, pairs: [] },
+  Scope { name: :request, pairs: [:acme] },
+]
+
+type FewScope = Int where 0 <= it <= 3
+data Chain { scopes: [FewScope; 3], is_for_db: Bool, is_detailed: Bool, is_override: Bool }
+
+fn short_nestings(depth: Int) -> List<List<Scope>> {
+  if depth == 0 { return [[]] }
+  deeper = short_nestings(depth - 1).flat_map(inner => few_scopes.map(scope => [scope] + inner))
+  deeper + [[]]
+}
+
+test "chains agree with the model in every short context" (chains: [Chain; 5], pick: Pick) {
+  var world = World {}, outside = Context.new()
+  place = Place { component: :db, level: :debug }
+  world.take_step(edit outside, :register(place))
+  steps = chains.map(chain => {
+    [first, second, third] = arrays.map(chain.scopes, at => few_scopes[at])
+    setting = Setting {
+      component: if chain.is_for_db { :db } else { :root },
+      scope: first,
+      verbosity: if chain.is_detailed { :debug } else { :info },
+      expires: if chain.is_override { 1 } else { none },
+    }
+
+    Step.add_chain(setting, [second, third])
+  })
+
+  for step in steps + [:remove(pick)] {
+    world.take_step(edit outside, step)
+    var answers = Set<Bool>()
+    for scopes in short_nestings(3) {
+      var context = Context.new()
+      for scope in scopes { _ = context.enter(scope.name.text, fields_of(scope)) }
+      for second in 0..=1 {
+        expected = decide(world.model, place, scopes, second)
+        expect world.filter.check(site_of(place), context, Moment.from_seconds(second)) == expected
+        answers.add(expected.is_enabled)
+      }
+    }
+
+    expect world.filter.classification(world.sites[0].id) == classification_of(answers)
+  }
+}
+
 data WorkFailed {}
 
 fn World.take_step(edit self, edit context: Context, step: Step) {
   match step {
-    :add(setting) => {
-      id = @add(directive_of(setting))
-      @model.settings.push((id, setting))
-      @reclassify()
-    }
+    :add(setting) => @add_setting(setting, [])
+    :add_chain(setting, later) => @add_setting(setting, later)
     :add_limit(limit) => {
       id = @add(directive_of_limit(limit))
       @model.limits.push((id, limit))
@@ -212,13 +294,13 @@ fn World.take_step(edit self, edit context: Context, step: Step) {
     :remove(pick) => if not @added.is_empty() {
       id = @added[pick % @added.size]
       expect @filter.remove(id) == @listed().any(entry => entry.0 == id)
-      @model.settings.retain(entry => entry.0 != id)
+      @model.settings.retain(added => added.id != id)
       @model.limits.retain(entry => entry.0 != id)
       @reclassify()
     }
     :remove_expired(now) => {
       _ = @filter.remove_expired(Moment.from_seconds(now))
-      @model.settings.retain(((_, setting)) => now < (setting.expires else Int.max_value()))
+      @model.settings.retain(added => now < (added.setting.expires else Int.max_value()))
       @reclassify()
     }
     :register(place) => {
@@ -256,6 +338,13 @@ fn World.take_step(edit self, edit context: Context, step: Step) {
   }
 }
 
+fn World.add_setting(edit self, setting: Setting, later: [Scope]) {
+  steps = ([setting.scope] + later).filter(step => step.name != :unnamed or step.pairs.size > 0)
+  id = @add(directive_of(setting, steps))
+  @model.settings.push(Added { id, setting, steps })
+  @reclassify()
+}
+
 fn World.add(edit self, directive: Directive) -> DirectiveId {
   id = @filter.add(directive)
   expect not @added.has(id)
@@ -265,7 +354,7 @@ fn World.add(edit self, directive: Directive) -> DirectiveId {
 
 // The model's directives of both kinds, in the order that they were added.
 fn World.listed(self) -> List<(DirectiveId, Directive)> {
-  settings = @model.settings.map(((id, setting)) => (id, directive_of(setting)))
+  settings = @model.settings.map(added => (added.id, directive_of(added.setting, added.steps)))
   limits = @model.limits.map(((id, limit)) => (id, directive_of_limit(limit)))
   (settings + limits).sorted_by(((id, _)) => @added.find(id) else panic("it was never added"))
 }
@@ -301,10 +390,11 @@ fn World.reclassify(edit self) {
 
 fn World.expect_agreement(self, context: Context) {
   expect @filter.rules().map(rule => (rule.id, rule.directive)) == @listed()
-  expect @filter.next_expiry() == @model.settings
-    .filter_map(entry => entry.1.expires)
-    .min()
-    .map(due => Moment.from_seconds(due))
+  expect @filter.next_expiry()
+    == @model.settings
+      .filter_map(added => added.setting.expires)
+      .min()
+      .map(due => Moment.from_seconds(due))
   for cache in @caches {
     expect @filter.sites_to_reconsider(cache.seen).sites
       == cache.due.keys().sorted().map(index => @sites[index].id)

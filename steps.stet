@@ -1,0 +1,114 @@
+// The steps of a directive's scope, and the operations that they match.
+
+part of directive
+
+// Asks for one operation. If `operation` is empty, one of any name can supply the fields.
+pub data Step { operation: Text = "", fields: List<Field> = [] }
+  where not operation.is_empty() or not fields.is_empty(), "a step needs an operation or a field"
+
+// Returns all of its steps, outermost first.
+pub fn Directive.steps(self) -> List<Step> {
+  claim result == steps_of(self)
+
+  if not @is_scoped() { return [] }
+  [Step { operation: @operation, fields: @fields }] + @later_steps
+}
+
+// Whether it only applies inside some operation.
+pub fn Directive.is_scoped(self) -> Bool { not @operation.is_empty() or not @fields.is_empty() }
+
+// Whether an operation with this name and these fields is one that the first step asks for.
+pub fn Directive.selects(self, name: Str, fields: [Field]) -> Bool {
+  claim result
+    == ((@operation == "" or @operation == name) and every field in @fields { fields.has(field) })
+
+  (@operation.is_empty() or @operation == name) and @fields.all(field => fields.has(field))
+}
+
+fn Directive.selects_at(self, step: Size, name: Str, fields: [Field]) -> Bool {
+  if step == 0 { return @selects(name, fields) }
+  later = @later_steps[step - 1]
+  (later.operation.is_empty() or later.operation == name)
+    and later.fields.all(field => fields.has(field))
+}
+
+// Whether each step can be given its own operation, entered later than the one for the step before.
+pub fn Directive.is_in_scope(self, operations: [Operation]) -> Bool {
+  claim result == fits(steps_of(self), frames_of(operations))
+
+  if not @is_scoped() { return true }
+
+  // Each step takes the earliest operation that it can. That leaves the most for the steps after
+  // it, so no other choice needs trying.
+  var step = 0
+  for operation in operations {
+    if not @selects_at(step, operation.name, operation.fields) { continue }
+    if step == @later_steps.size { return true }
+    step += 1
+  }
+
+  false
+}
+
+// Whether the two have the same steps, and are both overrides or both standing.
+pub fn Directive.has_same_scope(self, other: Directive) -> Bool {
+  claim result == same_scope(self, other)
+
+  if (@expires is none) != (other.expires is none)
+      or @operation != other.operation
+      or not are_same_fields(@fields, other.fields)
+      or @later_steps.size != other.later_steps.size {
+    return false
+  }
+
+  for at, step in @later_steps {
+    twin = other.later_steps[at]
+    if step.operation != twin.operation or not are_same_fields(step.fields, twin.fields) {
+      return false
+    }
+  }
+
+  true
+}
+
+fn are_same_fields(a: [Field], b: [Field]) -> Bool {
+  a.all(field => b.has(field)) and b.all(field => a.has(field))
+}
+
+// These definitions are only used by claims.
+
+pub spec fn steps_of(directive: Directive) -> [Step] {
+  if directive.operation == "" and directive.fields.size == 0 { return [] }
+  [Step { operation: directive.operation, fields: directive.fields }] + directive.later_steps
+}
+
+// What a step can see of an operation.
+pub spec data Frame { name: Text, fields: List<Field> }
+
+pub spec fn frames_of(operations: [Operation]) -> [Frame] {
+  operations.map(operation => Frame { name: operation.name, fields: operation.fields })
+}
+
+pub spec fn matches(step: Step, frame: Frame) -> Bool {
+  (step.operation == "" or step.operation == frame.name)
+    and every field in step.fields { frame.fields.has(field) }
+}
+
+// Tries every choice: the last frame is either passed over, or given to the last step.
+pub spec fn fits(steps: [Step], frames: [Frame]) -> Bool {
+  step = steps.last() else return true
+  frame = frames.last() else return false
+  earlier = frames[..frames.size - 1]
+  fits(steps, earlier) or (matches(step, frame) and fits(steps[..steps.size - 1], earlier))
+}
+
+pub spec fn same_scope(a: Directive, b: Directive) -> Bool {
+  (a.expires is none) == (b.expires is none) and same_steps(steps_of(a), steps_of(b))
+}
+
+pub spec fn same_steps(a: [Step], b: [Step]) -> Bool {
+  a.size == b.size and every at, step in a {
+    step.operation == b[at].operation
+      and every field: Field { step.fields.has(field) == b[at].fields.has(field) }
+  }
+}
