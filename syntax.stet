@@ -1,7 +1,9 @@
 // Directives as an operator types them, separated by semicolons or line breaks:
 //
-//   [COMPONENT=]LEVEL [in OPERATION] [where FIELD=VALUE [and …]] [for DURATION | until TIME]
+//   [COMPONENT=]LEVEL [STEP [then STEP …]] [for DURATION | until TIME]
 //   limit [COMPONENT=]LEVEL
+//
+// A STEP is [in OPERATION] [where FIELD=VALUE [and …]], with at least one of the two.
 
 part of directive
 
@@ -21,13 +23,26 @@ Directive is Shown {
     var line = if @is_limit { "limit " } else { "" }
     if not @component.is_empty() { line.add("{spell(@component)}=") }
     line.add(@level.name)
-    if not @operation.is_empty() { line.add(" in {spell(@operation)}") }
-    for at, (name, value) in @fields {
-      line.add(" {if at == 0 { "where" } else { "and" }} {spell(name)}={spell(value)}")
+    print_step(edit line, @operation, @fields)
+    for step in @later_steps {
+      line.add(" then")
+      print_step(edit line, step.operation, step.fields)
     }
 
-    if @expires is some(expiry) { line.add(" until {time.format(expiry)}") }
+    if @expires is some(expiry) {
+      // NOTES.md says why only a directive with several steps drops an empty fraction.
+      stamp = time.format(expiry)
+      line.add(" until {if @later_steps.is_empty() { stamp } else { stamp.replace(".000Z", "Z") }}")
+    }
+
     line
+  }
+}
+
+fn print_step(edit line: Text, operation: Str, fields: [Field]) {
+  if not operation.is_empty() { line.add(" in {spell(operation)}") }
+  for at, (name, value) in fields {
+    line.add(" {if at == 0 { "where" } else { "and" }} {spell(name)}={spell(value)}")
   }
 }
 
@@ -76,6 +91,28 @@ fn read_directive(edit scanner: Scanner, now: Moment) -> Directive {
     fail scanner.error("a limit ends at its level, and takes no in, where, for or until")
   }
 
+  (operation, fields) = read_step(edit scanner)
+  var later_steps = List<Step>()
+  start = scanner.offset()
+  while eat_then(edit scanner) {
+    decreases scanner.remaining()
+    invariant later_steps.is_empty() or not operation.is_empty() or not fields.is_empty()
+
+    if operation.is_empty() and fields.is_empty() {
+      fail scanner.error_at(start, "expected a step before then, starting with in or where")
+    }
+
+    later_steps.push(read_later_step(edit scanner))
+  }
+
+  expires = read_expiry(edit scanner, now)
+  Directive { component, operation, fields, later_steps, level, expires }
+}
+
+// Returns an operation and fields, which are both empty if no step comes next.
+fn read_step(edit scanner: Scanner) -> (Text, List<Field>) {
+  claim scanner.remaining() <= old scanner.remaining()
+
   operation = if eat_keyword(edit scanner, "in") { read_operation(edit scanner) } else { "" }
   var fields = List<Field>()
   while eat_keyword(edit scanner, if fields.is_empty() { "where" } else { "and" }) {
@@ -84,7 +121,18 @@ fn read_directive(edit scanner: Scanner, now: Moment) -> Directive {
     fields.push(read_field(edit scanner))
   }
 
-  Directive { component, operation, fields, level, expires: read_expiry(edit scanner, now) }
+  (operation, fields)
+}
+
+fn read_later_step(edit scanner: Scanner) -> Step {
+  claim scanner.remaining() <= old scanner.remaining()
+
+  (operation, fields) = read_step(edit scanner)
+  if operation.is_empty() and fields.is_empty() {
+    fail scanner.error("expected a step after then, starting with in or where")
+  }
+
+  Step { operation, fields }
 }
 
 fn read_operation(edit scanner: Scanner) -> Text {
@@ -184,6 +232,13 @@ fn eat_keyword(edit scanner: Scanner, keyword: Str) -> Bool {
   ahead.skip_while(blanks)
   scanner = ahead
   true
+}
+
+fn eat_then(edit scanner: Scanner) -> Bool {
+  claim scanner.remaining() <= old scanner.remaining() - Int(result)
+
+  // This saves copying the scanner for every directive that has no later step.
+  scanner.rest.starts_with("then") and eat_keyword(edit scanner, "then")
 }
 
 // Before an equals sign, "limit" is the name of a component.

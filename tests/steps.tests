@@ -1,7 +1,146 @@
 // Directives with several steps, as another program would use them.
 import sim
 import tasks
-import verbosity { Directive, Filter, Step }
+import verbosity { Classification, Context, Directive, Field, Filter, Site, SiteId, Step }
+
+const noon = Moment.from_seconds(1_800_000_000)
+const query_debug = Site { component: "db.query", level: :debug }
+const acme: Field = ("customer", "acme")
+
+// A Filter with one registered site.
+data Bench { filter: Filter, site: SiteId }
+
+fn Bench.new(text: Str) -> Bench {
+  var filter = Filter.new(:info)
+  site = filter.register(query_debug)
+  var bench = Bench { filter, site }
+  bench.add(text)
+  bench
+}
+
+fn Bench.add(edit self, text: Str) {
+  for directive in verbosity.parse(text, noon) { _ = @filter.add(directive) }
+}
+
+// Directives are numbered from 1, in the order that they were added.
+fn Bench.answer(self, context: Context, now: Moment = noon + 1m) -> Text {
+  decision = @filter.check(query_debug, context, now)
+  expect @filter.is_enabled(@site, context, now) == decision.is_enabled
+  decider = decision.directive.map(id => "{id}") else "default"
+  "{if decision.is_enabled { "enabled" } else { "disabled" }} by {decider}"
+}
+
+// "a x=1 > b" enters `a` with the field x=1, and then `b`.
+fn nested(path: Str) -> Context {
+  var context = Context.new()
+  for operation in path.split('>') {
+    words = operation.words().list()
+    fields: List<Field> = words[1..].map(word => {
+      (name, value) = word.cut('=')
+      ("{name}", "{value else panic("a field needs a value")}")
+    })
+
+    _ = context.enter(words[0], fields)
+  }
+
+  context
+}
+
+test "one customer's queries on one table are detailed for ten minutes" {
+  var bench =
+    Bench("db=debug in request where customer=acme then in query where table=orders for 10m")
+  expect bench.filter.classification(bench.site) == :conditional
+  wanted = nested("request customer=acme > retry > query table=orders")
+  expect bench.answer(wanted) == "enabled by 1"
+  other = each(
+    "request customer=acme",
+    "request customer=acme > query table=users",
+    "request customer=bolt > query table=orders",
+    "query table=orders > request customer=acme",
+  )
+
+  expect bench.answer(nested(other)) == "disabled by default"
+  expect bench.answer(wanted, now: noon + 10m) == "disabled by default"
+
+  seen = bench.filter.revision
+  _ = bench.filter.remove_expired(noon + 10m)
+  expect bench.filter.sites_to_reconsider(seen).sites == [bench.site]
+  expect bench.filter.classification(bench.site) == :never
+}
+
+test "each step needs an operation of its own" {
+  bench =
+    Bench("db=debug in retry then in retry; db=debug where customer=acme then where table=orders")
+  expect bench.answer(nested("retry")) == "disabled by default"
+  expect bench.answer(nested("retry > retry")) == "enabled by 1"
+  expect bench.answer(nested("request customer=acme > query table=orders")) == "enabled by 2"
+  expect bench.answer(nested("request customer=acme table=orders")) == "disabled by default"
+}
+
+test "a directive that nearly matches in very many ways is answered at once" {
+  bench = Bench("db=debug {"in retry then ".repeat(50)}in query")
+  var context = Context.new()
+  for _ in 0..1000 { _ = context.enter("retry") }
+  expect bench.answer(context) == "disabled by default"
+  _ = context.enter("query")
+  expect bench.answer(context) == "enabled by 1"
+}
+
+test "a chain holds while any operations that are still open match it in order" {
+  bench = Bench("db=debug in request where customer=acme then in query")
+  var context = Context.new()
+  requests = List.filled_by(2, _ => context.enter("request", [acme]))
+  _ = context.enter("query")
+  expect bench.answer(context) == "enabled by 1"
+  first = each(0, 1)
+  context.leave(requests[first])
+  expect bench.answer(context) == "enabled by 1"
+  context.leave(requests[1 - first])
+  expect bench.answer(context) == "disabled by default"
+  _ = context.enter("request", [acme])
+  expect bench.answer(context) == "disabled by default"
+}
+
+test "it doesn't matter when a field was set" {
+  bench = Bench("db=debug in request where customer=acme then in query")
+  var context = Context.new()
+  request = context.enter("request")
+  _ = context.enter("query")
+  expect bench.answer(context) == "disabled by default"
+  context.set_field(request, "customer", "acme")
+  expect bench.answer(context) == "enabled by 1"
+}
+
+test "an override wins, then more fields, and then more named operations" {
+  context = nested("request customer=acme > query customer=acme")
+  var bench = Bench("db=debug in request then in query; db.query=off in query")
+  expect bench.answer(context) == "enabled by 1"
+  bench.add("warn where customer=acme")
+  expect bench.answer(context) == "disabled by 3"
+  bench.add(
+    "trace where customer=acme then where customer=acme; off in request where customer=acme"
+  )
+  expect bench.answer(context) == "enabled by 4"
+  bench.add("error for 10m")
+  expect bench.answer(context) == "disabled by 6"
+}
+
+test "a site is conditional just while a chain can change its answer" {
+  var bench = Bench("db=debug in request then in query; db=info in request")
+  expect bench.filter.classification(bench.site) == :conditional
+  changes: List<(Text, Classification)> = [
+    ("db=info in request then in query", :never),
+    ("db=debug in query then in request", :conditional),
+    ("limit db=info", :never),
+  ]
+
+  for (text, classification) in changes {
+    seen = bench.filter.revision
+    bench.add(text)
+    expect bench.filter.sites_to_reconsider(seen).sites == [bench.site]
+    expect bench.filter.classification(bench.site) == classification
+  }
+}
 
 type Mistake = empty_later_step | emptied_later_step | emptied_first_step | limit_with_later_step
 

@@ -1,4 +1,4 @@
-import verbosity { Directive, Field, ParseError, Verbosity, parse }
+import verbosity { Directive, Field, ParseError, Step, Verbosity, parse }
 
 const noon = Moment.from_seconds(1_800_000_000)
 
@@ -23,6 +23,36 @@ expect reprinted(each("", " ;\n\n; ")) == []
 expect reprinted(" INFO ;db = debug\r\n\nhttp=off;") == ["info", "db=debug", "http=off"]
 expect reprinted("debug for 10 minutes ; warn") == ["debug until 2027-01-15T08:10:00.000Z", "warn"]
 expect reprinted("in=info in where where and=for") == ["in=info in where where and=for"]
+
+test "a directive with several steps" {
+  text = `db=debug where customer="Acme Ltd" then in query then where status=500 and retry=yes`
+  typed = "{text} until 2027-01-06T12:00:00Z"
+  expect parse("{text} for 10m", noon) == [
+    Directive {
+      component: "db",
+      fields: [("customer", "Acme Ltd")],
+      later_steps: [
+        Step { operation: "query" },
+        Step { fields: [("status", "500"), ("retry", "yes")] },
+      ],
+      level: :debug,
+      expires: noon + 10m,
+    },
+  ]
+
+  expect reprinted(typed) == [typed]
+}
+
+test "then is still a name anywhere but after a step" {
+  (typed, steps): (Str, List<Step>) = each(
+    ("debug in then", [Step { operation: "then" }]),
+    ("then=debug where then=then", [Step { fields: [("then", "then")] }]),
+    ("debug where a=b and then=c", [Step { fields: [("a", "b"), ("then", "c")] }]),
+    ("debug in then then in then", [Step { operation: "then" }, Step { operation: "then" }]),
+  )
+
+  expect parse(typed, noon)[0].steps() == steps and reprinted(typed) == [typed]
+}
 
 test "a limit" {
   expect parse("limit db.keys=off; limit\twarn \r\nlimit limit = WARN", noon) == [
@@ -63,6 +93,17 @@ test "a mistake is refused, with its place" {
     ("debug where customer= for 10m", 27, "expected the end"),
     ("debug where a=1 b=2", 17, "expected the end"),
     ("debug where a=1 in request", 17, "expected the end"),
+    ("debug then in query", 7, "a step before then"),
+    ("debug in request then for 10m", 23, "a step after then"),
+    ("debug in request then query", 23, "a step after then"),
+    ("debug in request then", 22, "a step after then"),
+    ("debug in request then\nin query", 22, "a step after then"),
+    ("debug in request then then in query", 23, "a step after then"),
+    ("debug in request THEN in query", 18, "expected the end"),
+    (`debug in request "then" in query`, 18, "expected the end"),
+    ("debug in request thence in query", 18, "expected the end"),
+    (`debug in request then in ""`, 26, "can't be empty"),
+    ("debug in request for 10m then in query", 22, "positive duration"),
     ("debug for 10m in request", 11, "positive duration"),
     ("debug for 10", 11, "positive duration"),
     ("debug for 0s", 11, "positive duration"),
@@ -85,7 +126,13 @@ test "a mistake is refused, with its place" {
 }
 
 test "a limit with a clause is refused at that word" {
-  clause = each("for 10m", "in request", "where customer=acme", "until 2027-01-06T12:00:00Z")
+  clause = each(
+    "for 10m",
+    "in request",
+    "then in query",
+    "where customer=acme",
+    "until 2027-01-06T12:00:00Z",
+  )
   expect refusal("limit db=warn {clause}") is some((1, 15, message))
     and message.contains("takes no in, where, for or until")
 }
@@ -105,6 +152,19 @@ test "what's printed reads back the same" (
   expect parse(directives.map(directive => "{directive}").join("\n"), noon) == directives
 }
 
+test "printed steps read back the same" (first: Step, later_steps: List<Step>, seconds: u32?) {
+  fraction = each(0us, 1us, 1ms, 100ms)
+  directive = Directive {
+    operation: first.operation,
+    fields: first.fields,
+    later_steps,
+    level: :debug,
+    expires: seconds.map(count => Moment.from_seconds(count) + fraction),
+  }
+
+  expect parse("{directive}", noon) == [directive]
+}
+
 test "a printed limit reads back the same" (component: Text, level: Verbosity) {
   limit = Directive { component, level, is_limit: true }
   expect parse("{limit}", noon) == [limit]
@@ -112,7 +172,8 @@ test "a printed limit reads back the same" (component: Text, level: Verbosity) {
 
 const tokens: List<Text> = [
   "db", "debug", "debug ", "=", " in ", " where ", " and ", " for ", " until ", "10m", "a=b", "\"",
-  "\\", ";", "\n", " ", "é", "2027-01-06T12:00:00Z", "limit", "limit ",
+  "\\", ";", "\n", " ", "é", "2027-01-06T12:00:00Z", "limit", "limit ", "then", " then ",
+  " then in ",
 ]
 
 test "any text is either refused, or means the same once it's printed" (picks: List<u8>) {
