@@ -1,4 +1,4 @@
-// Works out whether a site's answer can vary with the context or the time.
+// Works out whether a site's answer can vary with the context, the time or the event's fields.
 //
 // A site that a limit forbids is never enabled. Any other can be given an answer just if a rule of
 // the lineup that isn't hidden gives it, counting the default as a rule. That takes one pass over
@@ -6,7 +6,7 @@
 
 part of policy
 
-// `always` and `never` hold in every context and at every time.
+// `always` and `never` hold in every context, at every time and for any fields of the event.
 pub type Classification = always | never | conditional
 
 // Every override has expired by now, since no Moment is later.
@@ -104,11 +104,13 @@ pub spec fn Policy.follows(self, before: Policy, change: Change) -> Bool {
   }
 }
 
-// Whether the full check gives this answer in every context and at every time.
+// Whether the full check gives this answer in every context, at every time and for any fields.
 pub spec fn Policy.is_constant(self, site: Site, is_enabled: Bool) -> Bool {
   every context: Context {
     every now: Moment {
-      @decide(site, context.operations, now).is_enabled == is_enabled
+      every fields: List<Field> {
+        @decide(site, context.operations, now, fields).is_enabled == is_enabled
+      }
     }
   }
 }

@@ -57,10 +57,17 @@ pub fn Directive.has_expired(self, now: Moment) -> Bool {
 
 // Whether it has a say about an event that a component emits inside these operations. For a limit,
 // that also depends on the event's level, which `Rule.applies` tests.
-pub fn Directive.applies(self, component: Str, operations: [Operation], now: Moment) -> Bool {
-  claim result == (@covers(component) and @is_in_scope(operations) and not @has_expired(now))
+pub fn Directive.applies(
+  self,
+  component: Str,
+  operations: [Operation],
+  now: Moment,
+  event_fields: [Field] = [],
+) -> Bool {
+  claim result
+    == (@covers(component) and @is_in_scope(operations, event_fields) and not @has_expired(now))
 
-  @covers(component) and not @has_expired(now) and @is_in_scope(operations)
+  @covers(component) and not @has_expired(now) and @is_in_scope(operations, event_fields)
 }
 
 // Of the directives that apply to an event, the one with the greatest rank decides. The

@@ -104,17 +104,24 @@ pub fn Policy.remove_where(edit self, is_removed: pure fn(Rule) -> Bool) -> Chan
 
 // The full check: whether a site's event is enabled inside these operations, and by which
 // directive.
-pub fn Policy.decide(self, site: Site, operations: [Operation], now: Moment) -> Decision {
-  claim @is_right(result, site, operations, now)
+pub fn Policy.decide(
+  self,
+  site: Site,
+  operations: [Operation],
+  now: Moment,
+  event_fields: [Field] = [],
+) -> Decision {
+  claim @is_right(result, site, operations, now, event_fields)
 
   var best: Size? = none
   for at, rule in @rules {
     invariant match best {
-      some(found) => found < at and wins(@rules[found], @rules[..at], site, operations, now)
-      none => none_applies(@rules[..at], site, operations, now)
+      some(found) =>
+        found < at and wins(@rules[found], @rules[..at], site, operations, now, event_fields)
+      none => none_applies(@rules[..at], site, operations, now, event_fields)
     }
 
-    if not rule.applies(site, operations, now) { continue }
+    if not rule.applies(site, operations, now, event_fields) { continue }
     if best is some(found) and not rule.outranks(@rules[found]) { continue }
     best = at
   }
@@ -127,15 +134,21 @@ pub fn Policy.decide(self, site: Site, operations: [Operation], now: Moment) -> 
 pub fn Rule.allows(self, site: Site) -> Bool { @directive.level.allows(site.level) }
 
 // Whether it has a say about a site's event. A limit only does if it disables it.
-pub fn Rule.applies(self, site: Site, operations: [Operation], now: Moment) -> Bool {
+pub fn Rule.applies(
+  self,
+  site: Site,
+  operations: [Operation],
+  now: Moment,
+  event_fields: [Field] = [],
+) -> Bool {
   claim result
     == if @directive.is_limit {
       @directive.covers(site.component) and not @directive.level.allows(site.level)
     } else {
-      @directive.applies(site.component, operations, now)
+      @directive.applies(site.component, operations, now, event_fields)
     }
 
-  @directive.applies(site.component, operations, now)
+  @directive.applies(site.component, operations, now, event_fields)
     and not (@directive.is_limit and @allows(site))
 }
 
@@ -155,14 +168,15 @@ pub spec fn Policy.is_right(
   site: Site,
   operations: [Operation],
   now: Moment,
+  event_fields: [Field],
 ) -> Bool {
   match decision.directive {
     some(id) => any rule in @rules {
       rule.id == id
-        and wins(rule, @rules, site, operations, now)
+        and wins(rule, @rules, site, operations, now, event_fields)
         and decision.is_enabled == rule.directive.level.allows(site.level)
     }
-    none => none_applies(@rules, site, operations, now)
+    none => none_applies(@rules, site, operations, now, event_fields)
       and decision.is_enabled == @default_level.allows(site.level)
   }
 }
@@ -192,12 +206,25 @@ spec fn comes_first(rule: Rule, rival: Rule) -> Bool {
   rule.id > rival.id
 }
 
-spec fn wins(rule: Rule, rivals: [Rule], site: Site, operations: [Operation], now: Moment) -> Bool {
-  rule.applies(site, operations, now) and every rival in rivals {
-    if rival.applies(site, operations, now) { not comes_first(rival, rule) }
+spec fn wins(
+  rule: Rule,
+  rivals: [Rule],
+  site: Site,
+  operations: [Operation],
+  now: Moment,
+  event_fields: [Field],
+) -> Bool {
+  rule.applies(site, operations, now, event_fields) and every rival in rivals {
+    if rival.applies(site, operations, now, event_fields) { not comes_first(rival, rule) }
   }
 }
 
-spec fn none_applies(rules: [Rule], site: Site, operations: [Operation], now: Moment) -> Bool {
-  every rule in rules { not rule.applies(site, operations, now) }
+spec fn none_applies(
+  rules: [Rule],
+  site: Site,
+  operations: [Operation],
+  now: Moment,
+  event_fields: [Field],
+) -> Bool {
+  every rule in rules { not rule.applies(site, operations, now, event_fields) }
 }

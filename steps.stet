@@ -33,8 +33,9 @@ fn Directive.selects_at(self, step: Size, name: Str, fields: [Field]) -> Bool {
 }
 
 // Whether each step can be given its own operation, entered later than the one for the step before.
-pub fn Directive.is_in_scope(self, operations: [Operation]) -> Bool {
-  claim result == fits(steps_of(self), frames_of(operations))
+// The event's fields count as one more operation, which has no name and is entered last.
+pub fn Directive.is_in_scope(self, operations: [Operation], event_fields: [Field] = []) -> Bool {
+  claim result == fits(steps_of(self), frames_of(operations, event_fields))
 
   if not @is_scoped() { return true }
 
@@ -47,7 +48,7 @@ pub fn Directive.is_in_scope(self, operations: [Operation]) -> Bool {
     step += 1
   }
 
-  false
+  step == @later_steps.size and @selects_at(step, "", event_fields)
 }
 
 // Whether the two have the same steps, and are both overrides or both standing.
@@ -85,8 +86,9 @@ pub spec fn steps_of(directive: Directive) -> [Step] {
 // What a step can see of an operation.
 pub spec data Frame { name: Text, fields: List<Field> }
 
-pub spec fn frames_of(operations: [Operation]) -> [Frame] {
+pub spec fn frames_of(operations: [Operation], event_fields: [Field]) -> [Frame] {
   operations.map(operation => Frame { name: operation.name, fields: operation.fields })
+    + [Frame { name: "", fields: event_fields }]
 }
 
 pub spec fn matches(step: Step, frame: Frame) -> Bool {

@@ -127,11 +127,19 @@ pub fn Filter.next_expiry(self) -> Moment? {
   @policy.rules.filter_map(rule => rule.directive.expires).min()
 }
 
-// The full check: whether a site's event is enabled, and by which directive.
-pub fn Filter.check(self, site: Site, context: Context, now: Moment) -> Decision {
-  claim @policy.is_right(result, site, context.operations, now)
+// The full check: whether a site's event is enabled, and by which directive. The event's own
+// `fields` count as one more operation, which has no name and is entered last, for this check
+// alone.
+pub fn Filter.check(
+  self,
+  site: Site,
+  context: Context,
+  now: Moment,
+  fields: [Field] = [],
+) -> Decision {
+  claim @policy.is_right(result, site, context.operations, now, fields)
 
-  @policy.decide(site, context.operations, now)
+  @policy.decide(site, context.operations, now, fields)
 }
 
 // Registers a site, so that its classification is kept up to date. Each call makes a new one, which
@@ -174,15 +182,21 @@ pub fn Filter.classification(self, id: SiteId) -> Classification {
 }
 
 // Gives the same answer as `check`, and only does that work if the site is conditional.
-pub fn Filter.is_enabled(self, id: SiteId, context: Context, now: Moment) -> Bool {
+pub fn Filter.is_enabled(
+  self,
+  id: SiteId,
+  context: Context,
+  now: Moment,
+  fields: [Field] = [],
+) -> Bool {
   require @is_registered(id)
 
-  claim result == @check(@site(id), context, now).is_enabled
+  claim result == @check(@site(id), context, now, fields).is_enabled
 
   match @classification(id) {
     :always => true
     :never => false
-    :conditional => @check(@site(id), context, now).is_enabled
+    :conditional => @check(@site(id), context, now, fields).is_enabled
   }
 }
 

@@ -40,23 +40,34 @@ proof fn only_exposed_rules_decide(policy: Policy, site: Site) {
   claim policy.lineup.has_exposed(site, true) or policy.is_constant(site, false)
   claim policy.lineup.has_exposed(site, false) or policy.is_constant(site, true)
 
-  winner_is_exposed(policy, site, [], end_of_time)
+  winner_is_exposed(policy, site, [], end_of_time, [])
 
   // So an answer that no exposed rule gives is never given.
   prove every context: Context {
     every now: Moment {
-      policy.lineup.has_exposed(site, policy.decide(site, context.operations, now).is_enabled)
+      every fields: List<Field> {
+        policy.lineup.has_exposed(
+          site,
+          policy.decide(site, context.operations, now, fields).is_enabled,
+        )
+      }
     }
   } by {
     // The rule that wins there is exposed.
-    winner_is_exposed(policy, site, context.operations, now)
+    winner_is_exposed(policy, site, context.operations, now, fields)
   }
 }
 
-proof fn winner_is_exposed(policy: Policy, site: Site, operations: [Operation], now: Moment) {
+proof fn winner_is_exposed(
+  policy: Policy,
+  site: Site,
+  operations: [Operation],
+  now: Moment,
+  fields: [Field],
+) {
   require is_free(policy, site)
 
-  claim policy.lineup.has_exposed(site, policy.decide(site, operations, now).is_enabled)
+  claim policy.lineup.has_exposed(site, policy.decide(site, operations, now, fields).is_enabled)
 
   spec default = default_rule(policy.default_level)
   prove policy.lineup.has(default)
@@ -66,7 +77,7 @@ proof fn winner_is_exposed(policy: Policy, site: Site, operations: [Operation], 
 
   prove every group in policy.lineup.groups {
     every rule in group.rules {
-      if wins(rule, policy.rules, site, operations, now) { group.is_exposed(rule, site) }
+      if wins(rule, policy.rules, site, operations, now, fields) { group.is_exposed(rule, site) }
     }
   }
 }
@@ -106,7 +117,7 @@ proof fn exposed_rule_decides(policy: Policy, site: Site, group: Group, rule: Ru
     subset_is_smaller(rival.directive.fields, rule.directive.fields)
   }
 
-  prove wins(rule, policy.rules, site, context.operations, now)
+  prove wins(rule, policy.rules, site, context.operations, now, [])
   prove policy.decide(site, context.operations, now).is_enabled == rule.allows(site)
 }
 

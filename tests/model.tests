@@ -164,6 +164,7 @@ type Step =
   | register(Place)
   | catch_up(Follower)
   | act(Action)
+  | emit(Pairs)
   | inside(Scope, Actions, Ending)
 
 type Action = enter(Scope) | leave(Pick) | set_field(Pick, Pair)
@@ -270,9 +271,12 @@ test "chains agree with the model in every short context" (chains: [Chain; 5], p
       var context = Context.new()
       for scope in scopes { _ = context.enter(scope.name.text, fields_of(scope)) }
       for second in 0..=1 {
-        expected = decide(world.model, place, scopes, second)
-        expect world.filter.check(site_of(place), context, Moment.from_seconds(second)) == expected
-        answers.add(expected.is_enabled)
+        for event in few_scopes.filter(scope => scope.name == :unnamed) {
+          expected = decide(world.model, place, scopes + [event], second)
+          now = Moment.from_seconds(second)
+          expect world.filter.check(site_of(place), context, now, fields_of(event)) == expected
+          answers.add(expected.is_enabled)
+        }
       }
     }
 
@@ -316,6 +320,7 @@ fn World.take_step(edit self, edit context: Context, step: Step) {
       cache.due.clear()
     }
     :act(action) => @act(edit context, action)
+    :emit(pairs) => @expect_answers(context, pairs)
     :inside(scope, actions, ending) => {
       at = @entered.size
       ended: Ending = context.inside(scope.name.text, fields_of(scope), (edit inner, id) => {
@@ -400,14 +405,21 @@ fn World.expect_agreement(self, context: Context) {
       == cache.due.keys().sorted().map(index => @sites[index].id)
   }
 
-  scopes = @entered.filter_map(entered => entered.scope)
+  @expect_answers(context, [])
+}
+
+// Checks each site's answer for an event with these fields.
+fn World.expect_answers(self, context: Context, pairs: Pairs) {
+  event = Scope { name: :unnamed, pairs }
+  scopes = @entered.filter_map(entered => entered.scope) + [event]
+  fields = fields_of(event)
   for index, site in @sites {
     expect @filter.classification(site.id) == site.classification
     for second in -1..=3 {
       now = Moment.from_seconds(second)
       expected = decide(@model, site.place, scopes, second)
-      expect @filter.check(site_of(site.place), context, now) == expected
-      expect @filter.is_enabled(site.id, context, now) == expected.is_enabled
+      expect @filter.check(site_of(site.place), context, now, fields) == expected
+      expect @filter.is_enabled(site.id, context, now, fields) == expected.is_enabled
       for cache in @caches {
         if cache.due.has(index) or cache.held.get(index) == :conditional { continue }
         expect cache.held.get(index) == if expected.is_enabled { :always } else { :never }

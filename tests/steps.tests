@@ -1,4 +1,4 @@
-// Directives with several steps, as another program would use them.
+// Directives with several steps, and an event's own fields, as another program would use them.
 import sim
 import tasks
 import verbosity { Classification, Context, Directive, Field, Filter, Site, SiteId, Step }
@@ -23,9 +23,9 @@ fn Bench.add(edit self, text: Str) {
 }
 
 // Directives are numbered from 1, in the order that they were added.
-fn Bench.answer(self, context: Context, now: Moment = noon + 1m) -> Text {
-  decision = @filter.check(query_debug, context, now)
-  expect @filter.is_enabled(@site, context, now) == decision.is_enabled
+fn Bench.answer(self, context: Context, fields: [Field] = [], now: Moment = noon + 1m) -> Text {
+  decision = @filter.check(query_debug, context, now, fields)
+  expect @filter.is_enabled(@site, context, now, fields) == decision.is_enabled
   decider = decision.directive.map(id => "{id}") else "default"
   "{if decision.is_enabled { "enabled" } else { "disabled" }} by {decider}"
 }
@@ -140,6 +140,38 @@ test "a site is conditional just while a chain can change its answer" {
     expect bench.filter.sites_to_reconsider(seen).sites == [bench.site]
     expect bench.filter.classification(bench.site) == classification
   }
+}
+
+const failed: Field = ("status", "500")
+
+test "an event's fields are matched as one more operation, for that event alone" {
+  var bench = Bench(
+    "db=debug where customer=acme then where status=500; db=debug in request where status=500"
+  )
+  context = nested("request customer=acme")
+  expect bench.answer(context, [failed]) == "enabled by 1"
+  expect bench.answer(context) == "disabled by default"
+  expect bench.answer(context, [("status", "200")]) == "disabled by default"
+  expect bench.answer(nested("request customer=bolt"), [failed]) == "disabled by default"
+  expect bench.answer(Context.new(), [acme, failed]) == "disabled by default"
+  bench.add("db=debug where status=500")
+  expect bench.answer(Context.new(), [acme, failed]) == "enabled by 3"
+  bench.add("limit db=info")
+  expect bench.answer(Context.new(), [acme, failed]) == "disabled by 4"
+}
+
+test "only a last step without a name matches an event's fields, and it needs all of its own" {
+  bench = Bench(
+    each(
+      "debug where status=500 then in request",
+      "debug where status=500 then where status=500",
+      "debug where customer=acme and status=500",
+      "debug in request then in query where status=500",
+      "debug in request then in query then where status=500",
+    )
+  )
+
+  expect bench.answer(nested("request customer=acme"), [failed]) == "disabled by default"
 }
 
 type Mistake = empty_later_step | emptied_later_step | emptied_first_step | limit_with_later_step
