@@ -2,6 +2,7 @@
 
 part steps, syntax
 
+import hint
 import json
 import scan { ParseError, Scanner }
 import time
@@ -74,14 +75,24 @@ pub fn Directive.applies(
 // parts are compared in order. Being an override comes first, so that nothing in the standing
 // configuration can keep an operator from seeing what they asked for, short of a limit. Limits are
 // only compared with one another, since `Rule.outranks` puts them before all the rest.
-pub fn Directive.rank(self) -> (Bool, Int, Int, Int) {
-  var field_count = count_distinct(@fields), name_count = Int(not @operation.is_empty())
-  for step in @later_steps {
-    field_count += count_distinct(step.fields)
-    name_count += Int(not step.operation.is_empty())
-  }
+pub inline fn Directive.rank(self) -> (Bool, Int, Int, Int) {
+  (later_fields, later_names) = if @later_steps.is_empty() { (0, 0) } else { weigh(@later_steps) }
+  (
+    @expires is not none,
+    count_distinct(@fields) + later_fields,
+    Int(not @operation.is_empty()) + later_names,
+    @component.size,
+  )
+}
 
-  (@expires is not none, field_count, name_count, @component.size)
+// Counts the steps' fields, and the steps that name an operation. It's kept out of line so that
+// ranking directives with one step doesn't pay for it.
+fn weigh(steps: [Step]) -> (Int, Int) {
+  hint.no_inline()
+  (
+    steps.sum(step => count_distinct(step.fields)),
+    steps.count(step => not step.operation.is_empty()),
+  )
 }
 
 // This is for programs that were written before steps. It only says whether any step names an

@@ -39,8 +39,18 @@ pub fn Directive.is_in_scope(self, operations: [Operation], event_fields: [Field
 
   if not @is_scoped() { return true }
 
-  // Each step takes the earliest operation that it can. That leaves the most for the steps after
-  // it, so no other choice needs trying.
+  // This is the usual case, and is up to a third slower if it shares the loop below.
+  if @later_steps.is_empty() and event_fields.is_empty() {
+    return operations.any(operation => @selects(operation.name, operation.fields))
+  }
+
+  @matches_in_order(operations, event_fields)
+}
+
+// Each step takes the earliest operation that it can. That leaves the most for the steps after it,
+// so no other choice needs trying.
+fn Directive.matches_in_order(self, operations: [Operation], event_fields: [Field]) -> Bool {
+  hint.no_inline()
   var step = 0
   for operation in operations {
     if not @selects_at(step, operation.name, operation.fields) { continue }

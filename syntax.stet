@@ -31,8 +31,9 @@ Directive is Shown {
 
     if @expires is some(expiry) {
       // NOTES.md says why only a directive with several steps drops an empty fraction.
-      stamp = time.format(expiry)
-      line.add(" until {if @later_steps.is_empty() { stamp } else { stamp.replace(".000Z", "Z") }}")
+      var stamp = time.format(expiry)
+      if not @later_steps.is_empty() { stamp = stamp.replace(".000Z", "Z") }
+      line.add(" until {stamp}")
     }
 
     line
@@ -110,7 +111,7 @@ fn read_directive(edit scanner: Scanner, now: Moment) -> Directive {
 }
 
 // Returns an operation and fields, which are both empty if no step comes next.
-fn read_step(edit scanner: Scanner) -> (Text, List<Field>) {
+inline fn read_step(edit scanner: Scanner) -> (Text, List<Field>) {
   claim scanner.remaining() <= old scanner.remaining()
 
   operation = if eat_keyword(edit scanner, "in") { read_operation(edit scanner) } else { "" }
