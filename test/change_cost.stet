@@ -42,6 +42,8 @@ type Crowd =
   | replaced_levels
   | late_silence
   | limits
+  | last_steps
+  | first_steps
 
 fn line_of(crowd: Crowd, index: Int) -> Text {
   match crowd {
@@ -52,6 +54,8 @@ fn line_of(crowd: Crowd, index: Int) -> Text {
     :replaced_levels => if index % 2 == 0 { "debug" } else { "info" }
     :late_silence => if index > 0 { "info where customer=c{index}" } else { "off in health_check" }
     :limits => "limit service{index % 100}=debug"
+    :last_steps => "debug in request then where customer=c{index}"
+    :first_steps => "debug where customer=c{index} then in query"
   }
 }
 
@@ -64,6 +68,7 @@ const changes: List<Text> = [
   "trace",
   "limit warn",
   "trace for 1m; trace in request for 1m",
+  "trace in request then in query",
 ]
 
 fn crowded(crowd: Crowd, size: Int) -> Filter {
