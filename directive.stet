@@ -1,6 +1,6 @@
 // One directive, and the events that it applies to.
 
-part steps, syntax
+part steps, syntax, proofs/steps
 
 import hint
 import json
@@ -30,7 +30,9 @@ pub data Directive {
   where not is_limit or (operation.is_empty() and fields.is_empty() and expires is none),
     "a limit can't have an operation, fields or an expiry",
     later_steps.is_empty() or not operation.is_empty() or not fields.is_empty(),
-    "later steps need a first one, with an operation or a field"
+    "later steps need a first one, with an operation or a field",
+    // No List is longer than this. It's here so that proofs can put all the steps in one.
+    later_steps.size + 1 <= 1 << 48
 
 // Whether the directive's prefix covers a component. "db" covers "db", "db.pool", "db/pool" and
 // "db::pool", but not "dbus" or "db_pool".
@@ -75,8 +77,16 @@ pub fn Directive.applies(
 // parts are compared in order. Being an override comes first, so that nothing in the standing
 // configuration can keep an operator from seeing what they asked for, short of a limit. Limits are
 // only compared with one another, since `Rule.outranks` puts them before all the rest.
-pub inline fn Directive.rank(self) -> (Bool, Int, Int, Int) {
-  (later_fields, later_names) = if @later_steps.is_empty() { (0, 0) } else { weigh(@later_steps) }
+pub inline fn Directive.rank(self) -> (Bool, i128, Int, Int) {
+  claim result.0 == (@expires is not none) and result.3 == @component.size
+  claim result.1 == total_fields(steps_of(self)) and result.2 == total_names(steps_of(self))
+
+  (later_fields, later_names) = if @later_steps.is_empty() {
+    (i128(0), 0)
+  } else {
+    weigh(@later_steps)
+  }
+
   (
     @expires is not none,
     count_distinct(@fields) + later_fields,
@@ -86,20 +96,30 @@ pub inline fn Directive.rank(self) -> (Bool, Int, Int, Int) {
 }
 
 // Counts the steps' fields, and the steps that name an operation. It's kept out of line so that
-// ranking directives with one step doesn't pay for it.
-fn weigh(steps: [Step]) -> (Int, Int) {
+// ranking directives with one step doesn't pay for it. An i128 lets proofs know that the sum fits.
+fn weigh(steps: [Step]) -> (i128, Int) {
+  claim result.0 == total_fields(steps) and result.1 == total_names(steps)
+  claim 0 <= result.0 <= steps.size * (1 << 48) and 0 <= result.1 <= steps.size
+  claim never panics
+
   hint.no_inline()
-  (
-    steps.sum(step => count_distinct(step.fields)),
-    steps.count(step => not step.operation.is_empty()),
-  )
+  var field_count: i128 = 0, name_count = 0
+  for at, step in steps {
+    invariant field_count == total_fields(steps[..at]) and name_count == total_names(steps[..at])
+    invariant 0 <= field_count <= at * (1 << 48) and 0 <= name_count <= at
+
+    field_count += count_distinct(step.fields)
+    name_count += Int(not step.operation.is_empty())
+  }
+
+  (field_count, name_count)
 }
 
 // This is for programs that were written before steps. It only says whether any step names an
 // operation, and not how many do, so compare directives that have several steps by `rank`.
 pub fn Directive.precedence(self) -> (Bool, Int, Bool, Int) {
   (is_override, field_count, name_count, component_size) = @rank()
-  (is_override, field_count, name_count > 0, component_size)
+  (is_override, Int(field_count), name_count > 0, component_size)
 }
 
 // Repeating a field doesn't make a step any more specific.

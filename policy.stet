@@ -3,7 +3,10 @@
 part classifying, lineup, proofs/edits, proofs/exposed
 
 import ./context { Context, Field, Operation }
-import ./directive { Directive, same_scope, steps_of, total_fields, total_names, without_repeats }
+import ./directive {
+  Directive, Step, frames_of, rivals_ask_for_less, same_scope, same_steps, same_steps_fit_alike,
+  steps_fit_their_mirror, steps_of, total_fields, total_names,
+}
 import ./level { Level, Verbosity }
 
 // A place in a program that emits events.

@@ -1,9 +1,11 @@
 // The package's promises that span several calls. Each function makes the calls as a user would,
-// and its claim says what they see. This file is only here for its proofs.
+// and its claim says what they see. This file is only here for its proofs. In each, `event` is the
+// event's own fields.
 
+import ./directive as directives { frames_of, steps_of }
 import ./verbosity {
   Context, Decision, Directive, DirectiveId, Field, Filter, Operation, OperationId, Revision, Rule,
-  Site, SiteId,
+  Site, SiteId, Step,
 }
 
 pub type Change = add(Directive) | remove(DirectiveId) | remove_expired(Moment) | register(Site)
@@ -25,6 +27,7 @@ pub fn cached_answer_holds_until_listed(
   changes: [Change],
   context: Context,
   now: Moment,
+  event: [Field],
 ) -> Bool {
   require filter.is_registered(id)
 
@@ -42,8 +45,8 @@ pub fn cached_answer_holds_until_listed(
 
   if filter.sites_to_reconsider(seen).sites.has(id) { return true }
   match cached {
-    :always => filter.check(site, context, now).is_enabled
-    :never => not filter.check(site, context, now).is_enabled
+    :always => filter.check(site, context, now, event).is_enabled
+    :never => not filter.check(site, context, now, event).is_enabled
     :conditional => true
   }
 }
@@ -71,6 +74,86 @@ pub fn new_site_is_listed(edit filter: Filter, site: Site, changes: [Change]) ->
   filter.sites_to_reconsider(seen).sites.has(id)
 }
 
+// A directive is in scope just when each step can be given its own operation, in order.
+pub proof fn scope_is_steps_in_order(directive: Directive, context: Context, event: [Field]) {
+  spec steps = directive.steps()
+
+  claim directive.is_in_scope(context.operations, event)
+    == any choice: Choice { is_in_order(choice, steps, context, event) }
+
+  spec frames = frames_of(context.operations, event)
+  prove every choice: Choice {
+    is_in_order(choice, steps, context, event)
+      == directives.is_placing(choice.places, steps, frames)
+  }
+
+  prove every choice: Choice {
+    if is_in_order(choice, steps, context, event) { directives.fits(steps, frames) }
+  } by {
+    directives.placed_steps_fit(choice.places, steps, frames)
+  }
+
+  if directives.fits(steps, frames) {
+    prove is_in_order(Choice { places: directives.placing(steps, frames) }, steps, context, event)
+  }
+}
+
+// The position of each step's operation. The event's comes after those of the Context.
+spec data Choice { places: List<Int> }
+
+spec fn is_in_order(choice: Choice, steps: [Step], context: Context, event: [Field]) -> Bool {
+  operations = context.operations
+  choice.places.size == steps.size and every at, place in choice.places {
+    0 <= place <= operations.size
+      and (every earlier in 0..at { choice.places[earlier] < place })
+      and if place < operations.size {
+        not is_another_operation(steps[at], operations[place].name, operations[place].fields)
+      } else {
+        not is_another_operation(steps[at], "", event)
+      }
+  }
+}
+
+// Adding a step, anywhere among the others, never makes a directive apply where it didn't.
+pub proof fn another_step_only_narrows(
+  wide: Directive,
+  narrow: Directive,
+  added: Size,
+  site: Site,
+  context: Context,
+  now: Moment,
+  event: [Field],
+) {
+  require added < narrow.steps().size and narrow.steps().without(added) == wide.steps()
+  require narrow.component == wide.component and narrow.expires == wide.expires
+  require narrow.applies(site.component, context.operations, now, event)
+
+  claim wide.applies(site.component, context.operations, now, event)
+
+  directives.fewer_steps_fit(steps_of(narrow), frames_of(context.operations, event), added)
+}
+
+// Giving a check an event's fields is the same as entering them last, in an operation with no name.
+pub fn event_is_one_more_operation(
+  filter: Filter,
+  site: Site,
+  context: Context,
+  now: Moment,
+  event: List<Field>,
+) -> Bool {
+  claim result
+
+  var entered = context
+  _ = entered.enter("", event)
+  prove frames_of(entered.operations, [])[..entered.operations.size]
+    == frames_of(context.operations, event)
+  prove every directive: Directive {
+    directive.is_in_scope(entered.operations) == directive.is_in_scope(context.operations, event)
+  }
+
+  filter.check(site, context, now, event) == filter.check(site, entered, now)
+}
+
 // What a task may do while it's inside an operation. A number picks one of the other operations,
 // which may have been entered before that one or after it.
 pub type Action =
@@ -89,6 +172,7 @@ pub fn leaving_undoes_entering(
   actions: [Action],
   site: Site,
   now: Moment,
+  event: [Field],
 ) -> Bool {
   claim result
 
@@ -96,8 +180,8 @@ pub fn leaving_undoes_entering(
   id = visited.enter(name, fields)
   act_on_both(edit visited, edit untouched, id, actions)
   visited.leave(id)
-  proof ids_are_ignored(filter, visited, untouched, site, now)
-  filter.check(site, visited, now) == filter.check(site, untouched, now)
+  proof ids_are_ignored(filter, visited, untouched, site, now, event)
+  filter.check(site, visited, now, event) == filter.check(site, untouched, now, event)
 }
 
 data WorkFailed {}
@@ -113,6 +197,7 @@ pub fn inside_enters_and_leaves(
   outcome: Int?,
   site: Site,
   now: Moment,
+  event: [Field],
 ) -> Bool {
   claim result
 
@@ -126,11 +211,11 @@ pub fn inside_enters_and_leaves(
     none
   }
 
-  proof ids_are_ignored(filter, visited, untouched, site, now)
+  proof ids_are_ignored(filter, visited, untouched, site, now, event)
   runs == 1
     and was_inside
     and returned == outcome
-    and filter.check(site, visited, now) == filter.check(site, untouched, now)
+    and filter.check(site, visited, now, event) == filter.check(site, untouched, now, event)
 }
 
 // Takes each action in a context that has just entered the operation `id`, and in one that hasn't.
@@ -163,13 +248,22 @@ fn act_on_both(edit visited: Context, edit untouched: Context, id: OperationId, 
 }
 
 // An answer depends on the operations' names and fields, and not on their ids.
-proof fn ids_are_ignored(filter: Filter, a: Context, b: Context, site: Site, now: Moment) {
+proof fn ids_are_ignored(
+  filter: Filter,
+  a: Context,
+  b: Context,
+  site: Site,
+  now: Moment,
+  event: [Field],
+) {
   require a.operations.size == b.operations.size
   require every at, operation in a.operations {
     b.operations[at].name == operation.name and b.operations[at].fields == operation.fields
   }
 
-  claim filter.check(site, a, now) == filter.check(site, b, now)
+  claim filter.check(site, a, now, event) == filter.check(site, b, now, event)
+
+  prove frames_of(a.operations, event) == frames_of(b.operations, event)
 }
 
 fn skipping(own: Int, at: Size) -> Int {
@@ -226,16 +320,39 @@ pub fn leaving_keeps_other_detail(
   id: OperationId,
   site: Site,
   now: Moment,
+  event: [Field],
 ) -> Bool {
   claim result
 
-  before = filter.check(site, context, now)
-  context.leave(id)
+  before = filter.check(site, context, now, event)
+  leave_narrowing(edit context, id, event)
   if before.directive is some(decider) and filter.directive(decider) is some(directive) {
-    if not directive.is_in_scope(context.operations) { return true }
+    if not directive.is_in_scope(context.operations, event) { return true }
   }
 
-  filter.check(site, context, now) == before
+  filter.check(site, context, now, event) == before
+}
+
+// Leaves an operation, which brings no directive into scope.
+fn leave_narrowing(edit context: Context, id: OperationId, event: [Field]) {
+  claim every directive: Directive {
+    if directive.is_in_scope(context.operations, event) {
+      directive.is_in_scope(old context.operations, event)
+    }
+  }
+
+  spec frames = frames_of(context.operations, event)
+  spec position = context.operations.find_where(operation => operation.id == id)
+  context.leave(id)
+  spec remaining = frames_of(context.operations, event)
+  prove remaining == if position is some(at) { frames.without(at) } else { frames }
+  prove every directive: Directive {
+    if position is not none and directives.fits(steps_of(directive), remaining) {
+      directives.fits(steps_of(directive), frames)
+    }
+  } by {
+    directives.another_frame_does_no_harm(steps_of(directive), frames, position else 0)
+  }
 }
 
 // Removing an override makes no difference to an answer from its expiry on.
@@ -245,14 +362,15 @@ pub fn expired_override_is_as_good_as_gone(
   site: Site,
   context: Context,
   now: Moment,
+  event: [Field],
 ) -> Bool {
   require filter.directive(id)?.expires is some(expiry) and expiry <= now
 
   claim result
 
-  before = filter.check(site, context, now)
+  before = filter.check(site, context, now, event)
   _ = filter.remove(id)
-  filter.check(site, context, now) == before
+  filter.check(site, context, now, event) == before
 }
 
 // From an override's expiry on, the answer and its directive are those of a Filter that got all the
@@ -264,6 +382,7 @@ pub fn expired_override_might_never_have_been(
   site: Site,
   context: Context,
   now: Moment,
+  event: [Field],
 ) -> Bool {
   require override.expires is some(expiry) and expiry <= now
 
@@ -286,8 +405,8 @@ pub fn expired_override_might_never_have_been(
     apply(edit had, if change is :remove(other) { :remove(renumber(other, id)) } else { change })
   }
 
-  expected = spared.check(site, context, now)
-  had.check(site, context, now)
+  expected = spared.check(site, context, now, event)
+  had.check(site, context, now, event)
     == Decision { ..expected, directive: expected.directive.map(other => renumber(other, id)) }
 }
 
@@ -308,14 +427,15 @@ pub fn cleaning_up_changes_nothing(
   site: Site,
   context: Context,
   now: Moment,
+  event: [Field],
 ) -> Bool {
   require cleaned_at <= now
 
   claim result
 
-  before = filter.check(site, context, now)
+  before = filter.check(site, context, now, event)
   _ = filter.remove_expired(cleaned_at)
-  filter.check(site, context, now) == before
+  filter.check(site, context, now, event) == before
 }
 
 // Adding a directive, and removing it again, changes no answer for another component, operation or
@@ -326,27 +446,33 @@ pub fn directive_leaves_others_alone(
   site: Site,
   context: Context,
   now: Moment,
+  event: [Field],
 ) -> Bool {
   require is_another_component(directive.component, site.component)
-    or ((directive.operation != "" or not directive.fields.is_empty())
-      and context.operations.all(operation => is_another_operation(directive, operation)))
+    or directive.steps().any(step => is_unmatched(step, context, event))
     or (directive.expires is some(expiry) and expiry <= now)
 
   claim result
 
   spec rules = copy filter.rules()
-  before = filter.check(site, context, now)
+  before = filter.check(site, context, now, event)
   id = filter.add(directive)
-  during = filter.check(site, context, now)
+  during = filter.check(site, context, now, event)
   _ = filter.remove(id)
 
+  proof directives.each_step_needs_a_frame(
+    steps_of(directive),
+    frames_of(context.operations, event),
+  )
+
   // The directive had no say, and the rules are as they were. Without this the search is long.
-  prove not directive.applies(site.component, context.operations, now) and filter.rules() == rules
-  during == before and filter.check(site, context, now) == before
+  prove not directive.applies(site.component, context.operations, now, event)
+    and filter.rules() == rules
+  during == before and filter.check(site, context, now, event) == before
 }
 
-// These two are written apart from the package's own matching. For "db", both "http" and "dbus" are
-// other components.
+// These three are written apart from the package's own matching. For "db", both "http" and "dbus"
+// are other components.
 fn is_another_component(prefix: Str, component: Str) -> Bool {
   not component.starts_with(prefix)
     or (0 < prefix.size < component.size
@@ -354,19 +480,25 @@ fn is_another_component(prefix: Str, component: Str) -> Bool {
       and component[prefix.size] is not '.' | '/' | ':')
 }
 
-fn is_another_operation(directive: Directive, operation: Operation) -> Bool {
-  (directive.operation != "" and directive.operation != operation.name)
-    or directive.fields.any(field => not operation.fields.has(field))
+fn is_another_operation(step: Step, name: Str, fields: [Field]) -> Bool {
+  (step.operation != "" and step.operation != name)
+    or step.fields.any(field => not fields.has(field))
+}
+
+fn is_unmatched(step: Step, context: Context, event: [Field]) -> Bool {
+  context.operations.all(operation => is_another_operation(step, operation.name, operation.fields))
+    and is_another_operation(step, "", event)
 }
 
 // No standing directive can keep an operator from getting the level that they asked for, anywhere
-// under their component and inside their operation, unless it's a limit that forbids the event.
+// under their component and inside their operations, unless it's a limit that forbids the event.
 pub fn override_beats_standing_directives(
   edit filter: Filter,
   edit context: Context,
   override: Directive,
   site: Site,
   now: Moment,
+  event: [Field],
 ) -> Bool {
   require filter.rules().all(rule => rule.directive.expires is none)
   require override.covers(site.component) and override.expires is some(expiry) and now < expiry
@@ -375,10 +507,28 @@ pub fn override_beats_standing_directives(
 
   is_forbidden = filter.rules().any(rule => forbids(rule.directive, site))
   id = filter.add(override)
-  _ = context.enter(override.operation, override.fields)
-  decision = filter.check(site, context, now)
+  enter_each(edit context, override.steps(), event)
+  decision = filter.check(site, context, now, event)
   if is_forbidden { return is_stopped_by_limit(filter, site, decision) }
   decision.directive == id and decision.is_enabled == override.level.allows(site.level)
+}
+
+fn enter_each(edit context: Context, steps: [Step], event: [Field]) {
+  claim directives.fits(steps, frames_of(context.operations, event))
+
+  for at, step in steps {
+    invariant directives.fits(
+      steps[..at],
+      frames_of(context.operations, event)[..context.operations.size],
+    )
+
+    spec before = frames_of(context.operations, event)[..context.operations.size]
+    _ = context.enter(step.operation, step.fields)
+    prove frames_of(context.operations, event)[..context.operations.size][..before.size] == before
+    prove steps[..at + 1][..at] == steps[..at]
+  }
+
+  prove steps[..steps.size] == steps
 }
 
 // Until a limit is removed, whatever else changes, an event that it forbids is disabled in any
@@ -390,6 +540,7 @@ pub fn limit_holds_until_removed(
   id: SiteId,
   context: Context,
   now: Moment,
+  event: [Field],
 ) -> Bool {
   require filter.is_registered(id) and forbids(limit, filter.site(id))
 
@@ -404,8 +555,8 @@ pub fn limit_holds_until_removed(
     apply(edit filter, change)
   }
 
-  is_stopped_by_limit(filter, site, filter.check(site, context, now))
-    and not filter.is_enabled(id, context, now)
+  is_stopped_by_limit(filter, site, filter.check(site, context, now, event))
+    and not filter.is_enabled(id, context, now, event)
     and filter.classification(id) == :never
 }
 
@@ -417,12 +568,13 @@ pub proof fn closest_limit_is_named(
   site: Site,
   context: Context,
   now: Moment,
+  event: [Field],
 ) {
   require filter.rules().has(limit) and forbids(limit.directive, site)
 
-  claim is_stopped_by_limit(filter, site, filter.check(site, context, now))
+  claim is_stopped_by_limit(filter, site, filter.check(site, context, now, event))
   claim every named in filter.rules() {
-    if filter.check(site, context, now).directive == named.id {
+    if filter.check(site, context, now, event).directive == named.id {
       (named.directive.component.size, Int(named.id))
         >= (limit.directive.component.size, Int(limit.id))
     }
@@ -437,15 +589,16 @@ pub fn limit_leaves_other_events_alone(
   site: Site,
   context: Context,
   now: Moment,
+  event: [Field],
 ) -> Bool {
   require filter.rules().has(limit) and limit.directive.is_limit
   require not forbids(limit.directive, site)
 
   claim result
 
-  before = filter.check(site, context, now)
+  before = filter.check(site, context, now, event)
   _ = filter.remove(limit.id)
-  filter.check(site, context, now) == before
+  filter.check(site, context, now, event) == before
 }
 
 // Adding a limit never enables an event, so it can't lift a stricter one.
@@ -455,13 +608,14 @@ pub fn limit_enables_nothing(
   site: Site,
   context: Context,
   now: Moment,
+  event: [Field],
 ) -> Bool {
-  require limit.is_limit and not filter.check(site, context, now).is_enabled
+  require limit.is_limit and not filter.check(site, context, now, event).is_enabled
 
   claim result
 
   _ = filter.add(limit)
-  not filter.check(site, context, now).is_enabled
+  not filter.check(site, context, now, event).is_enabled
 }
 
 // This too is written apart from the package's own matching. Verbosity has `off` before the levels.
@@ -477,8 +631,14 @@ fn is_stopped_by_limit(filter: Filter, site: Site, decision: Decision) -> Bool {
 }
 
 // No mix of directives drops a component's errors while it lets anything else of its through.
-pub proof fn errors_are_dropped_last(filter: Filter, site: Site, context: Context, now: Moment) {
-  require filter.check(site, context, now).is_enabled
+pub proof fn errors_are_dropped_last(
+  filter: Filter,
+  site: Site,
+  context: Context,
+  now: Moment,
+  event: [Field],
+) {
+  require filter.check(site, context, now, event).is_enabled
 
-  claim filter.check(Site { ..site, level: :error }, context, now).is_enabled
+  claim filter.check(Site { ..site, level: :error }, context, now, event).is_enabled
 }

@@ -41,6 +41,7 @@ pub fn Directive.is_in_scope(self, operations: [Operation], event_fields: [Field
 
   // This is the usual case, and is up to a third slower if it shares the loop below.
   if @later_steps.is_empty() and event_fields.is_empty() {
+    proof one_step_fits_any_frame(steps_of(self), frames_of(operations, event_fields))
     return operations.any(operation => @selects(operation.name, operation.fields))
   }
 
@@ -50,14 +51,30 @@ pub fn Directive.is_in_scope(self, operations: [Operation], event_fields: [Field
 // Each step takes the earliest operation that it can. That leaves the most for the steps after it,
 // so no other choice needs trying.
 fn Directive.matches_in_order(self, operations: [Operation], event_fields: [Field]) -> Bool {
+  proved require @is_scoped()
+
+  spec steps = steps_of(self)
+  spec frames = frames_of(operations, event_fields)
+
+  claim result == fits(steps, frames)
+
   hint.no_inline()
   var step = 0
-  for operation in operations {
+  for at, operation in operations {
+    invariant 0 <= step < steps.size and fit_up_to(steps, frames[..at], step)
+
+    proof one_more_frame(steps, frames, at, step)
     if not @selects_at(step, operation.name, operation.fields) { continue }
-    if step == @later_steps.size { return true }
+    if step == @later_steps.size {
+      proof later_frames_do_no_harm(steps[..steps.size], frames, at + 1)
+      return true
+    }
+
     step += 1
   }
 
+  proof one_more_frame(steps, frames, operations.size, step)
+  prove fits(steps, frames) == fits(steps[..steps.size], frames[..operations.size + 1])
   step == @later_steps.size and @selects_at(step, "", event_fields)
 }
 
@@ -119,6 +136,7 @@ pub spec fn same_scope(a: Directive, b: Directive) -> Bool {
 }
 
 pub spec fn same_steps(a: [Step], b: [Step]) -> Bool {
+  opaque
   a.size == b.size and every at, step in a {
     step.operation == b[at].operation
       and every field: Field { step.fields.has(field) == b[at].fields.has(field) }

@@ -98,6 +98,7 @@ fn read_directive(edit scanner: Scanner, now: Moment) -> Directive {
   while eat_then(edit scanner) {
     decreases scanner.remaining()
     invariant later_steps.is_empty() or not operation.is_empty() or not fields.is_empty()
+    invariant later_steps.size + scanner.remaining() < old scanner.remaining()
 
     if operation.is_empty() and fields.is_empty() {
       fail scanner.error_at(start, "expected a step before then, starting with in or where")

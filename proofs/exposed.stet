@@ -79,6 +79,14 @@ proof fn winner_is_exposed(
     every rule in group.rules {
       if wins(rule, policy.rules, site, operations, now, fields) { group.is_exposed(rule, site) }
     }
+  } by {
+    prove every rival in group.rules { rival.directive.is_in_scope(operations, fields) } by {
+      same_steps_fit_alike(
+        steps_of(rival.directive),
+        steps_of(rule.directive),
+        frames_of(operations, fields),
+      )
+    }
   }
 }
 
@@ -104,6 +112,7 @@ proof fn exposed_rule_decides(policy: Policy, site: Site, group: Group, rule: Ru
 
   context = narrowest_context(rule.directive)
   now = last_moment(rule.directive)
+  fits_its_own_steps(rule.directive, context.operations)
 
   // Only a rival with the same scope could beat it there, and each of those has ended.
   prove every rival in policy.rules {
@@ -114,7 +123,7 @@ proof fn exposed_rule_decides(policy: Policy, site: Site, group: Group, rule: Ru
       same_scope(rival.directive, rule.directive)
     }
   } by {
-    subset_is_smaller(rival.directive.fields, rule.directive.fields)
+    only_same_steps_compete(rival.directive, rule.directive, context.operations)
   }
 
   prove wins(rule, policy.rules, site, context.operations, now, [])
@@ -123,22 +132,44 @@ proof fn exposed_rule_decides(policy: Policy, site: Site, group: Group, rule: Ru
 
 // An empty name stands for an operation that no directive names.
 fn narrowest_context(directive: Directive) -> Context {
+  claim is_narrowest(result.operations, steps_of(directive))
+
   var context = Context.new()
-  if directive.is_scoped() { _ = context.enter(directive.operation, directive.fields) }
+  steps = directive.steps()
+  for at, step in steps {
+    invariant is_narrowest(context.operations, steps[..at])
+
+    _ = context.enter(step.operation, step.fields)
+  }
+
   context
+}
+
+spec fn is_narrowest(operations: [Operation], steps: [Step]) -> Bool {
+  operations.size == steps.size and every at, step in steps {
+    operations[at].name == step.operation and operations[at].fields == step.fields
+  }
+}
+
+proof fn fits_its_own_steps(directive: Directive, operations: [Operation]) {
+  require is_narrowest(operations, steps_of(directive))
+
+  claim directive.is_in_scope(operations)
+
+  steps_fit_their_mirror(steps_of(directive), frames_of(operations, [])[..operations.size])
+}
+
+proof fn only_same_steps_compete(rival: Directive, directive: Directive, operations: [Operation]) {
+  require is_narrowest(operations, steps_of(directive)) and rival.is_in_scope(operations)
+
+  spec (rivals, steps) = (steps_of(rival), steps_of(directive))
+
+  claim same_steps(rivals, steps)
+    or (total_fields(rivals), total_names(rivals)) < (total_fields(steps), total_names(steps))
+
+  rivals_ask_for_less(rivals, steps, frames_of(operations, [])[..operations.size])
 }
 
 fn last_moment(directive: Directive) -> Moment {
   if directive.expires is some(expiry) { expiry - 1us } else { end_of_time }
-}
-
-proof fn subset_is_smaller(subset: [Field], whole: [Field]) {
-  require every field in subset { whole.has(field) }
-
-  claim without_repeats(subset).size <= without_repeats(whole).size
-  claim if without_repeats(subset).size == without_repeats(whole).size {
-    every field in whole { subset.has(field) }
-  }
-
-  pigeonhole(without_repeats(subset), field => field, without_repeats(whole))
 }
