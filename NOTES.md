@@ -67,8 +67,8 @@
 - A directive is more specific if it has more fields, summed over its steps, then if more of its
   steps name an operation, and then if its component is longer. A field that's repeated counts once
   within a step, and again in another step. The number of steps doesn't count in itself.
-- `Directive.precedence` keeps its type, so it only says whether any step names an operation.
-  `Rule.outranks` counts those steps, and gives the order that decides.
+- `Directive.precedence` and `selects` only look at the first step. `rank` and `Rule.outranks` count
+  every step.
 - Leaving an operation twice, or setting a field on one that was left, does nothing.
 - `inside` only leaves its own operation, so one that its work entered by hand and didn't leave stays.
 - A copy of a Context is independent, so it stays inside an operation that the original leaves.

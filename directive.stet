@@ -77,49 +77,30 @@ pub fn Directive.applies(
 // parts are compared in order. Being an override comes first, so that nothing in the standing
 // configuration can keep an operator from seeing what they asked for, short of a limit. Limits are
 // only compared with one another, since `Rule.outranks` puts them before all the rest.
-pub inline fn Directive.rank(self) -> (Bool, i128, Int, Int) {
+// The count of fields is an i128 so that proofs know that it fits.
+pub fn Directive.rank(self) -> (Bool, i128, Int, Int) {
   claim result.0 == (@expires is not none) and result.3 == @component.size
   claim result.1 == total_fields(steps_of(self)) and result.2 == total_names(steps_of(self))
-
-  (later_fields, later_names) = if @later_steps.is_empty() {
-    (i128(0), 0)
-  } else {
-    weigh(@later_steps)
-  }
-
-  (
-    @expires is not none,
-    count_distinct(@fields) + later_fields,
-    Int(not @operation.is_empty()) + later_names,
-    @component.size,
-  )
-}
-
-// Counts the steps' fields, and the steps that name an operation. It's kept out of line so that
-// ranking directives with one step doesn't pay for it. An i128 lets proofs know that the sum fits.
-fn weigh(steps: [Step]) -> (i128, Int) {
-  claim result.0 == total_fields(steps) and result.1 == total_names(steps)
-  claim 0 <= result.0 <= steps.size * (1 << 48) and 0 <= result.1 <= steps.size
   claim never panics
 
   hint.no_inline()
-  var field_count: i128 = 0, name_count = 0
-  for at, step in steps {
-    invariant field_count == total_fields(steps[..at]) and name_count == total_names(steps[..at])
-    invariant 0 <= field_count <= at * (1 << 48) and 0 <= name_count <= at
+  var field_count: i128 = count_distinct(@fields), name_count = Int(not @operation.is_empty())
+  for at, step in @later_steps {
+    invariant field_count == without_repeats(@fields).size + total_fields(@later_steps[..at])
+    invariant name_count == Int(@operation != "") + total_names(@later_steps[..at])
+    invariant 0 <= field_count <= (at + 1) * (1 << 48) and 0 <= name_count <= at + 1
 
     field_count += count_distinct(step.fields)
     name_count += Int(not step.operation.is_empty())
   }
 
-  (field_count, name_count)
+  (@expires is not none, field_count, name_count, @component.size)
 }
 
-// This is for programs that were written before steps. It only says whether any step names an
-// operation, and not how many do, so compare directives that have several steps by `rank`.
+// Gives the same order as `rank`, more quickly, among directives that have no later steps. It
+// doesn't look at those, so use `rank` to compare any others.
 pub fn Directive.precedence(self) -> (Bool, Int, Bool, Int) {
-  (is_override, field_count, name_count, component_size) = @rank()
-  (is_override, Int(field_count), name_count > 0, component_size)
+  (@expires is not none, count_distinct(@fields), not @operation.is_empty(), @component.size)
 }
 
 // Repeating a field doesn't make a step any more specific.

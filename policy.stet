@@ -160,6 +160,10 @@ pub fn Rule.outranks(self, other: Rule) -> Bool {
   claim result == comes_first(self, other)
 
   if @directive.is_limit != other.directive.is_limit { return @directive.is_limit }
+  if @directive.later_steps.is_empty() and other.directive.later_steps.is_empty() {
+    return (@directive.precedence(), Int(@id)) > (other.directive.precedence(), Int(other.id))
+  }
+
   (@directive.rank(), Int(@id)) > (other.directive.rank(), Int(other.id))
 }
 
