@@ -30,15 +30,17 @@ This prints `query for acme`. demo/main.stet goes on to the deciding directive, 
 Build one as a record, such as `Directive { component: "db", level: :debug, expires: now + 10m }`,
 or `parse` them from text, with a semicolon or a line break between them:
 
-    [COMPONENT=]LEVEL [in OPERATION] [where FIELD=VALUE [and …]] [for DURATION | until TIME]
+    [COMPONENT=]LEVEL [STEP [then STEP …]] [for DURATION | until TIME]
+    STEP is [in OPERATION] [where FIELD=VALUE [and …]], with at least one of the two
 
     warn; db=info
     off in health_check
     db.pool=trace where customer="Acme Ltd" and region=eu until 2027-01-06T12:00:00Z
+    db=debug in request where customer=acme then in query where table=orders for 10m
 
 - The levels are off, error, warn, info, debug and trace. Each includes those before it.
 - A component is a prefix that ends at a `.`, `/` or `:`. So `db` covers `db.pool` but not `dbus`.
-- One enclosing operation, at any depth, has to have the name and all the fields that are given.
+- A step matches one enclosing operation, at any depth, that has its name and all of its fields.
 - A name or a value that has anything but ASCII letters, digits and `_-./:@+` is written as a JSON
   string. There are no wildcards.
 - A directive with an expiry is an *override*, and one without is a *standing* directive.
@@ -46,8 +48,57 @@ or `parse` them from text, with a semicolon or a line break between them:
 Unless a limit applies to an event, one of the directives that do decides. It may turn detail up or
 down:
 1. An override beats a standing directive.
-2. Then more fields win, then naming an operation, and then the longer component.
+2. Then more fields win, summed over the steps, with a repeat counting once within a step. Then more
+   steps that name an operation win, and then the longer component.
 3. Then the newer one wins. The older one stays, and applies again if the newer one goes.
+
+## Nested operations
+Write `and` between fields that are on *the same* operation, and `then` to go on to one that's
+*inside* it. If the customer is on the request and the table is on the query:
+
+| Scope | What it matches |
+|-|-|
+| `where customer=acme then where table=orders` | acme's queries on orders |
+| `where customer=acme and table=orders` | Nothing, since no one operation has both fields |
+| `in query where customer=acme` | Nothing, since the query doesn't have that field |
+| `where table=orders then where customer=acme` | Nothing, since steps go outermost first |
+
+- Each step needs its own operation that hasn't been left, entered later than the one for the step
+  before. So `in retry then in retry` needs two. Any others may come before, between and after them,
+  and it doesn't matter when a field was set.
+- `then` is only a keyword in lower case and after a step, so `in then` names an operation.
+- In a record, `operation` and `fields` are the first step, and `later_steps` has the rest, as in
+  `Directive { operation: "request", later_steps: [Step { operation: "query" }], level: :debug }`.
+  `directive.steps()` returns them all. An empty Step panics, as do later steps without a first.
+
+### An event's own fields
+`check` and `is_enabled` can be given the event's fields as a last argument. For that check alone,
+they count as one more operation, which has no name and is entered last. So only a last step
+without `in` can match them: write `in query then where status=500`, since
+`in query where status=500` looks for the status on the query.
+
+```stet
+fn detailed_events(now: Moment) -> List<Text> {
+  var filter = Filter.new(:info), context = Context.new(), events = List<Text>()
+  done = filter.register(Site { component: "db.query", level: :debug })
+  typed = "db=debug in request where customer=acme then in query then where status=500"
+  for directive in verbosity.parse(typed, now) { _ = filter.add(directive) }
+
+  for (customer, status) in [("acme", "200"), ("acme", "500"), ("bolt", "500")] {
+    context.inside("request", [("customer", customer)], (edit request, _) => {
+      request.inside("query", [("table", "orders")], (query, _) => {
+        if filter.is_enabled(done, query, now, [("status", status)]) {
+          events.push("{status} for {customer}")
+        }
+      })
+    })
+  }
+
+  events
+}
+```
+This returns only `500 for acme`. The Context isn't changed. An always or never site ignores the
+fields, so if they're costly to build, test its classification first.
 
 ## Limits
 An operator can override any setting, so `db.keys=off` loses to `debug for 10m`. To keep a component
@@ -67,17 +118,17 @@ quiet, give it a *limit*, which is a standing directive that nothing overrides:
   several, it names the one with the longest component, and then the newest.
 - It's parsed, added, listed, printed and removed like any directive. `limit=debug` still sets a
   component named "limit".
-- It takes no `in`, `where`, `for` or `until`, and `parse` refuses them. As a record, it's
-  `Directive { component: "db.keys", level: :off, is_limit: true }`. Giving that an operation, fields
-  or an expiry panics, so if you add those to what an operator typed, test `is_limit` first.
+- It takes no steps, `for` or `until`, and `parse` refuses them. As a record, it's
+  `Directive { component: "db.keys", level: :off, is_limit: true }`. Giving that a step or an expiry
+  panics, so if you add those to what an operator typed, test `is_limit` first.
 
 ## Calls
 | Call | What it does |
 |-|-|
 | `filter.add(directive)`, `remove(id)` | Change the directives. `rules()` lists them, and `directive(id)` finds one. |
-| `filter.check(site, context, now)` | The full check, which returns the answer and the deciding directive's id. The site needn't be registered. |
+| `filter.check(site, context, now, fields = [])` | The full check, which returns the answer and the deciding directive's id. The site needn't be registered. |
 | `filter.register(site)` | Returns an id for a place that emits events. Call it once for each place. |
-| `filter.is_enabled(id, context, now)` | Gives `check`'s answer, at once if the site is always or never enabled. |
+| `filter.is_enabled(id, context, now, fields = [])` | Gives `check`'s answer, at once if the site is always or never enabled. |
 | `filter.classification(id)` | Returns `:always`, `:never` or `:conditional`. |
 | `filter.sites_to_reconsider(since)` | Lists the sites that were registered or reclassified after a revision. |
 | `filter.remove_expired(now)` | Cleans up overrides. `next_expiry()` says when that's next due. |
@@ -137,14 +188,17 @@ figures in brackets are for overrides that each cover every site.
 | 10 | 2 ns | 30 ns (130 ns) | 0.05 ms (0.08 ms) |
 | 1,000 | 2 ns | 2 µs (8 µs) | 0.05 ms (0.08 ms) |
 
-A full check looks at every directive, and so does `register`. A change goes through the directives
-and the sites once. For each site that it covers, it also looks at the directives that have its own
-operation and fields. So directives for thousands of customers are cheap to add, but a change is
-slow if it shares its operation and fields with thousands of others, and covers thousands of sites.
+A full check looks at every directive, and so does `register`. For each directive, a check goes
+through the operations and the steps at most once. A change goes through the directives and the
+sites once. For each site that it covers, it also looks at the directives that have the very same
+steps. So directives for thousands of customers are cheap to add, but a change is slow if it shares
+its steps with thousands of others, and covers thousands of sites.
 A directive that a newer one hides costs as much as any other, so remove the ones that you've
 replaced. Limits add nothing to what another change costs for each site.
 
 ## What's proved
+Each of these holds whatever the nesting and the event's own fields.
+
 Caching:
 - After any changes to one Filter, including to its limits, a site that was classified as always or
   never agrees with the full check in every context and at every time, unless it's listed for
@@ -152,15 +206,22 @@ Caching:
 - A site is conditional only if its answer can vary, and is listed just if it's new or was
   reclassified. A new cache hears of every site. `is_enabled` always agrees with `check`.
 
+Steps:
+- A directive is in scope just when each step can be given its own open operation, in order, counting
+  the event's fields as the last. Adding a step anywhere never makes it apply where it didn't.
+- A check with an event's fields gives the answer and the deciding directive that it would inside
+  one more operation, which has those fields and no name. A check can't change a Filter or a
+  Context, so they affect no other event.
+
 Deciding:
 - The directive that `check` names applies to the event, and gives the answer by the order of the
-  levels above. Unless a limit applies, it comes first by the three steps above. If none applies, the
+  levels above. Unless a limit applies, it comes first by the three rules above. If none applies, the
   default gives the answer.
-- A lone override takes effect in its component and operation, whatever the standing directives say,
-  except where a limit applies.
+- A lone override takes effect in its component and operations, whatever the standing directives
+  say, except where a limit applies.
 - A component's errors are enabled wherever any of its other events are.
-- Adding a directive, or removing it again, changes no answer for another component, or where no one
-  operation has its name and all its fields.
+- Adding a directive, or removing it again, changes no answer for another component, or where one of
+  its steps matches neither an operation nor the event's fields.
 
 Limits:
 - Until a limit is removed, an event that it forbids is disabled in every context and at every time,
@@ -191,14 +252,16 @@ The promises that span several calls are in proved.stet. They're about calls tha
 the claims of Stet's own libraries as given.
 
 ### What's only tested, or checked at run time
-- What directives, including limits, parse to and print as is only tested. So is the reload example.
-- A limit with an operation, fields or an expiry is caught where it's made, by the compiler or by a
-  panic.
+- What directives, including limits and steps, parse to and print as is only tested. So are the
+  examples of reloading and of an event's fields.
+- A limit with a step or an expiry, or an empty step among several, is caught where it's made, by
+  the compiler or by a panic.
 - That a Context ignores another's id is only tested. It rests on a 64-bit hash of the name and
   fields, which guards against accidents and not against an attacker.
-- The cost of a change is only tested. The scripts in test/ fail if hidden directives, 2,000 limits,
-  or 2,000 directives for other operations and customers make one five times slower. Nothing checks
-  the figures under Speed.
+- Costs are only tested. The scripts in test/ fail if hidden directives, 2,000 limits, or 2,000
+  directives with other steps make a change five times slower. They also fail if a check with 50,000
+  steps and 100,000 operations takes five times as long as a hundred that are a hundredth of its
+  size. Nothing checks the figures under Speed.
 - Tests compare the package with a slow model that has three caches, and run it with tasks that
   share a Filter. They're all that checks that a listing is in order, with no site twice.
 - A site id or a revision that a Filter hasn't reached is caught at run time, by a panic.
