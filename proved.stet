@@ -82,10 +82,6 @@ pub proof fn scope_is_steps_in_order(directive: Directive, context: Context, eve
     == any choice: Choice { is_in_order(choice, steps, context, event) }
 
   spec frames = frames_of(context.operations, event)
-  prove every choice: Choice {
-    is_in_order(choice, steps, context, event)
-      == directives.is_placing(choice.places, steps, frames)
-  }
 
   prove every choice: Choice {
     if is_in_order(choice, steps, context, event) { directives.fits(steps, frames) }
@@ -345,7 +341,6 @@ fn leave_narrowing(edit context: Context, id: OperationId, event: [Field]) {
   spec position = context.operations.find_where(operation => operation.id == id)
   context.leave(id)
   spec remaining = frames_of(context.operations, event)
-  prove remaining == if position is some(at) { frames.without(at) } else { frames }
   prove every directive: Directive {
     if position is not none and directives.fits(steps_of(directive), remaining) {
       directives.fits(steps_of(directive), frames)
@@ -525,10 +520,7 @@ fn enter_each(edit context: Context, steps: [Step], event: [Field]) {
     spec before = frames_of(context.operations, event)[..context.operations.size]
     _ = context.enter(step.operation, step.fields)
     prove frames_of(context.operations, event)[..context.operations.size][..before.size] == before
-    prove steps[..at + 1][..at] == steps[..at]
   }
-
-  prove steps[..steps.size] == steps
 }
 
 // Until a limit is removed, whatever else changes, an event that it forbids is disabled in any

@@ -63,7 +63,6 @@ fn Directive.matches_in_order(self, operations: [Operation], event_fields: [Fiel
   for at, operation in operations {
     invariant 0 <= step < steps.size and fit_up_to(steps, frames[..at], step)
 
-    proof one_more_frame(steps, frames, at, step)
     if not @selects_at(step, operation.name, operation.fields) { continue }
     if step == @later_steps.size {
       proof later_frames_do_no_harm(steps[..steps.size], frames, at + 1)
@@ -73,8 +72,6 @@ fn Directive.matches_in_order(self, operations: [Operation], event_fields: [Fiel
     step += 1
   }
 
-  proof one_more_frame(steps, frames, operations.size, step)
-  prove fits(steps, frames) == fits(steps[..steps.size], frames[..operations.size + 1])
   step == @later_steps.size and @selects_at(step, "", event_fields)
 }
 

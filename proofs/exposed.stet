@@ -136,11 +136,7 @@ fn narrowest_context(directive: Directive) -> Context {
 
   var context = Context.new()
   steps = directive.steps()
-  for at, step in steps {
-    invariant is_narrowest(context.operations, steps[..at])
-
-    _ = context.enter(step.operation, step.fields)
-  }
+  for step in steps { _ = context.enter(step.operation, step.fields) }
 
   context
 }

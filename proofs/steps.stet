@@ -22,23 +22,6 @@ proof fn one_step_fits_any_frame(steps: [Step], frames: [Frame]) {
   if frames.size > 0 { one_step_fits_any_frame(steps, frames[..frames.size - 1]) }
 }
 
-// What one more frame does to the longest run of steps that fits.
-proof fn one_more_frame(steps: [Step], frames: [Frame], at: Int, done: Int) {
-  require 0 <= at < frames.size and 0 <= done < steps.size
-  require fit_up_to(steps, frames[..at], done)
-
-  claim fit_up_to(steps, frames[..at + 1], done + Int(matches(steps[done], frames[at])))
-
-  prove frames[..at + 1][..at] == frames[..at]
-  prove every count in 1..=steps.size {
-    fits(steps[..count], frames[..at + 1])
-      == (fits(steps[..count], frames[..at])
-        or (matches(steps[count - 1], frames[at]) and fits(steps[..count - 1], frames[..at])))
-  } by {
-    prove steps[..count][..count - 1] == steps[..count - 1]
-  }
-}
-
 // Whether this many of the first steps fit, and no more.
 spec fn fit_up_to(steps: [Step], frames: [Frame], done: Int) -> Bool {
   every count in 0..=steps.size { fits(steps[..count], frames) == (count <= done) }
@@ -72,29 +55,18 @@ pub proof fn each_step_needs_a_frame(steps: [Step], frames: [Frame]) {
       any frame in frames { matches(step, frame) }
     }
   }
-
-  if fits(steps, frames) { prove is_placing(placing(steps, frames), steps, frames) }
 }
 
 pub proof fn fewer_steps_fit(steps: [Step], frames: [Frame], dropped: Int) {
   require 0 <= dropped < steps.size and fits(steps, frames)
 
   claim fits(steps.without(dropped), frames)
-
-  placed_steps_fit(placing(steps, frames).without(dropped), steps.without(dropped), frames)
 }
 
 pub proof fn another_frame_does_no_harm(steps: [Step], frames: [Frame], extra: Int) {
   require 0 <= extra < frames.size and fits(steps, frames.without(extra))
 
   claim fits(steps, frames)
-
-  places = placing(steps, frames.without(extra))
-  placed_steps_fit(
-    places.map(place => if place < extra { place } else { place + 1 }),
-    steps,
-    frames,
-  )
 }
 
 // Whether each step matches the frame at its place, and the places rise.
@@ -125,7 +97,6 @@ pub proof fn placed_steps_fit(places: [Int], steps: [Step], frames: [Frame]) {
   last = steps.size - 1
   place = places[last]
   placed_steps_fit(places[..last], steps[..last], frames[..place])
-  prove frames[..place + 1][..place] == frames[..place]
   later_frames_do_no_harm(steps, frames, place + 1)
 }
 
@@ -160,27 +131,12 @@ pub proof fn rivals_ask_for_less(rivals: [Step], steps: [Step], frames: [Frame])
 
   if steps.size == 0 { return }
   last = steps.size - 1
-  last_step_counts(steps)
   if fits(rivals, frames[..last]) {
     rivals_ask_for_less(rivals, steps[..last], frames[..last])
   } else {
-    last_step_counts(rivals)
     rivals_ask_for_less(rivals[..rivals.size - 1], steps[..last], frames[..last])
     subset_is_smaller(rivals[rivals.size - 1].fields, steps[last].fields)
   }
-}
-
-proof fn last_step_counts(steps: [Step]) {
-  require steps.size > 0
-
-  spec last = steps[steps.size - 1]
-  spec earlier = steps[..steps.size - 1]
-
-  claim total_fields(steps) == total_fields(earlier) + without_repeats(last.fields).size
-  claim total_names(steps) == total_names(earlier) + Int(last.operation != "")
-  claim last.operation != "" or without_repeats(last.fields).size > 0
-
-  prove if last.fields.size > 0 { without_repeats(last.fields).has(last.fields[0]) }
 }
 
 proof fn subset_is_smaller(subset: [Field], whole: [Field]) {
