@@ -77,6 +77,11 @@ fn Lineup.remove_where(edit self, is_removed: pure fn(Rule) -> Bool) -> List<Edi
 }
 
 fn Group.has_scope_of(self, rule: Rule) -> Bool {
+  claim every other in @rules {
+    same_scope(other.directive, rule.directive) == result
+      and same_scope(rule.directive, other.directive) == result
+  }
+
   @rules.first() is some(first) and first.directive.has_same_scope(rule.directive)
 }
 
