@@ -72,7 +72,7 @@ Write `and` between fields that are on *the same* operation, and `then` to go on
   `directive.steps()` returns them all. An empty Step panics, as do later steps without a first.
 
 ### An event's own fields
-`check` and `is_enabled` can be given the event's fields as a last argument. For that check alone,
+`check_with` and `is_enabled_with` take the event's fields as a last argument. For that check alone,
 they count as one more operation, which has no name and is entered last. So only a last step
 without `in` can match them: write `in query then where status=500`, since
 `in query where status=500` looks for the status on the query.
@@ -87,7 +87,7 @@ fn detailed_events(now: Moment) -> List<Text> {
   for (customer, status) in [("acme", "200"), ("acme", "500"), ("bolt", "500")] {
     context.inside("request", [("customer", customer)], (edit request, _) => {
       request.inside("query", [("table", "orders")], (query, _) => {
-        if filter.is_enabled(done, query, now, [("status", status)]) {
+        if filter.is_enabled_with(done, query, now, [("status", status)]) {
           events.push("{status} for {customer}")
         }
       })
@@ -126,9 +126,10 @@ quiet, give it a *limit*, which is a standing directive that nothing overrides:
 | Call | What it does |
 |-|-|
 | `filter.add(directive)`, `remove(id)` | Change the directives. `rules()` lists them, and `directive(id)` finds one. |
-| `filter.check(site, context, now, fields = [])` | The full check, which returns the answer and the deciding directive's id. The site needn't be registered. |
+| `filter.check(site, context, now)` | The full check, which returns the answer and the deciding directive's id. The site needn't be registered. |
 | `filter.register(site)` | Returns an id for a place that emits events. Call it once for each place. |
-| `filter.is_enabled(id, context, now, fields = [])` | Gives `check`'s answer, at once if the site is always or never enabled. |
+| `filter.is_enabled(id, context, now)` | Gives `check`'s answer, at once if the site is always or never enabled. |
+| `filter.check_with(…, fields)`, `is_enabled_with(…, fields)` | The same two checks, for an event that has its own fields. |
 | `filter.classification(id)` | Returns `:always`, `:never` or `:conditional`. |
 | `filter.sites_to_reconsider(since)` | Lists the sites that were registered or reclassified after a revision. |
 | `filter.remove_expired(now)` | Cleans up overrides. `next_expiry()` says when that's next due. |
@@ -204,7 +205,8 @@ Caching:
   never agrees with the full check in every context and at every time, unless it's listed for
   reconsideration.
 - A site is conditional only if its answer can vary, and is listed just if it's new or was
-  reclassified. A new cache hears of every site. `is_enabled` always agrees with `check`.
+  reclassified. A new cache hears of every site. `is_enabled` always agrees with `check`, and
+  `is_enabled_with` with `check_with`.
 
 Steps:
 - A directive is in scope just when each step can be given its own open operation, in order, counting

@@ -1,6 +1,6 @@
 // The package's promises that span several calls. Each function makes the calls as a user would,
 // and its claim says what they see. This file is only here for its proofs. In each, `event` is the
-// event's own fields.
+// event's own fields. `check` claims to equal `check_with` for an event that has none.
 
 import ./directive as directives { frames_of, steps_of }
 import ./verbosity {
@@ -45,8 +45,8 @@ pub fn cached_answer_holds_until_listed(
 
   if filter.sites_to_reconsider(seen).sites.has(id) { return true }
   match cached {
-    :always => filter.check(site, context, now, event).is_enabled
-    :never => not filter.check(site, context, now, event).is_enabled
+    :always => filter.check_with(site, context, now, event).is_enabled
+    :never => not filter.check_with(site, context, now, event).is_enabled
     :conditional => true
   }
 }
@@ -147,7 +147,7 @@ pub fn event_is_one_more_operation(
     directive.is_in_scope(entered.operations) == directive.is_in_scope(context.operations, event)
   }
 
-  filter.check(site, context, now, event) == filter.check(site, entered, now)
+  filter.check_with(site, context, now, event) == filter.check(site, entered, now)
 }
 
 // What a task may do while it's inside an operation. A number picks one of the other operations,
@@ -177,7 +177,7 @@ pub fn leaving_undoes_entering(
   act_on_both(edit visited, edit untouched, id, actions)
   visited.leave(id)
   proof ids_are_ignored(filter, visited, untouched, site, now, event)
-  filter.check(site, visited, now, event) == filter.check(site, untouched, now, event)
+  filter.check_with(site, visited, now, event) == filter.check_with(site, untouched, now, event)
 }
 
 data WorkFailed {}
@@ -211,7 +211,8 @@ pub fn inside_enters_and_leaves(
   runs == 1
     and was_inside
     and returned == outcome
-    and filter.check(site, visited, now, event) == filter.check(site, untouched, now, event)
+    and filter.check_with(site, visited, now, event)
+      == filter.check_with(site, untouched, now, event)
 }
 
 // Takes each action in a context that has just entered the operation `id`, and in one that hasn't.
@@ -257,7 +258,7 @@ proof fn ids_are_ignored(
     b.operations[at].name == operation.name and b.operations[at].fields == operation.fields
   }
 
-  claim filter.check(site, a, now, event) == filter.check(site, b, now, event)
+  claim filter.check_with(site, a, now, event) == filter.check_with(site, b, now, event)
 
   prove frames_of(a.operations, event) == frames_of(b.operations, event)
 }
@@ -320,13 +321,13 @@ pub fn leaving_keeps_other_detail(
 ) -> Bool {
   claim result
 
-  before = filter.check(site, context, now, event)
+  before = filter.check_with(site, context, now, event)
   leave_narrowing(edit context, id, event)
   if before.directive is some(decider) and filter.directive(decider) is some(directive) {
     if not directive.is_in_scope(context.operations, event) { return true }
   }
 
-  filter.check(site, context, now, event) == before
+  filter.check_with(site, context, now, event) == before
 }
 
 // Leaves an operation, which brings no directive into scope.
@@ -363,9 +364,9 @@ pub fn expired_override_is_as_good_as_gone(
 
   claim result
 
-  before = filter.check(site, context, now, event)
+  before = filter.check_with(site, context, now, event)
   _ = filter.remove(id)
-  filter.check(site, context, now, event) == before
+  filter.check_with(site, context, now, event) == before
 }
 
 // From an override's expiry on, the answer and its directive are those of a Filter that got all the
@@ -400,8 +401,8 @@ pub fn expired_override_might_never_have_been(
     apply(edit had, if change is :remove(other) { :remove(renumber(other, id)) } else { change })
   }
 
-  expected = spared.check(site, context, now, event)
-  had.check(site, context, now, event)
+  expected = spared.check_with(site, context, now, event)
+  had.check_with(site, context, now, event)
     == Decision { ..expected, directive: expected.directive.map(other => renumber(other, id)) }
 }
 
@@ -428,9 +429,9 @@ pub fn cleaning_up_changes_nothing(
 
   claim result
 
-  before = filter.check(site, context, now, event)
+  before = filter.check_with(site, context, now, event)
   _ = filter.remove_expired(cleaned_at)
-  filter.check(site, context, now, event) == before
+  filter.check_with(site, context, now, event) == before
 }
 
 // Adding a directive, and removing it again, changes no answer for another component, operation or
@@ -450,9 +451,9 @@ pub fn directive_leaves_others_alone(
   claim result
 
   spec rules = copy filter.rules()
-  before = filter.check(site, context, now, event)
+  before = filter.check_with(site, context, now, event)
   id = filter.add(directive)
-  during = filter.check(site, context, now, event)
+  during = filter.check_with(site, context, now, event)
   _ = filter.remove(id)
 
   proof directives.each_step_needs_a_frame(
@@ -463,7 +464,7 @@ pub fn directive_leaves_others_alone(
   // The directive had no say, and the rules are as they were. Without this the search is long.
   prove not directive.applies(site.component, context.operations, now, event)
     and filter.rules() == rules
-  during == before and filter.check(site, context, now, event) == before
+  during == before and filter.check_with(site, context, now, event) == before
 }
 
 // These three are written apart from the package's own matching. For "db", both "http" and "dbus"
@@ -503,7 +504,7 @@ pub fn override_beats_standing_directives(
   is_forbidden = filter.rules().any(rule => forbids(rule.directive, site))
   id = filter.add(override)
   enter_each(edit context, override.steps(), event)
-  decision = filter.check(site, context, now, event)
+  decision = filter.check_with(site, context, now, event)
   if is_forbidden { return is_stopped_by_limit(filter, site, decision) }
   decision.directive == id and decision.is_enabled == override.level.allows(site.level)
 }
@@ -547,8 +548,8 @@ pub fn limit_holds_until_removed(
     apply(edit filter, change)
   }
 
-  is_stopped_by_limit(filter, site, filter.check(site, context, now, event))
-    and not filter.is_enabled(id, context, now, event)
+  is_stopped_by_limit(filter, site, filter.check_with(site, context, now, event))
+    and not filter.is_enabled_with(id, context, now, event)
     and filter.classification(id) == :never
 }
 
@@ -564,9 +565,9 @@ pub proof fn closest_limit_is_named(
 ) {
   require filter.rules().has(limit) and forbids(limit.directive, site)
 
-  claim is_stopped_by_limit(filter, site, filter.check(site, context, now, event))
+  claim is_stopped_by_limit(filter, site, filter.check_with(site, context, now, event))
   claim every named in filter.rules() {
-    if filter.check(site, context, now, event).directive == named.id {
+    if filter.check_with(site, context, now, event).directive == named.id {
       (named.directive.component.size, Int(named.id))
         >= (limit.directive.component.size, Int(limit.id))
     }
@@ -588,9 +589,9 @@ pub fn limit_leaves_other_events_alone(
 
   claim result
 
-  before = filter.check(site, context, now, event)
+  before = filter.check_with(site, context, now, event)
   _ = filter.remove(limit.id)
-  filter.check(site, context, now, event) == before
+  filter.check_with(site, context, now, event) == before
 }
 
 // Adding a limit never enables an event, so it can't lift a stricter one.
@@ -602,12 +603,12 @@ pub fn limit_enables_nothing(
   now: Moment,
   event: [Field],
 ) -> Bool {
-  require limit.is_limit and not filter.check(site, context, now, event).is_enabled
+  require limit.is_limit and not filter.check_with(site, context, now, event).is_enabled
 
   claim result
 
   _ = filter.add(limit)
-  not filter.check(site, context, now, event).is_enabled
+  not filter.check_with(site, context, now, event).is_enabled
 }
 
 // This too is written apart from the package's own matching. Verbosity has `off` before the levels.
@@ -630,7 +631,7 @@ pub proof fn errors_are_dropped_last(
   now: Moment,
   event: [Field],
 ) {
-  require filter.check(site, context, now, event).is_enabled
+  require filter.check_with(site, context, now, event).is_enabled
 
-  claim filter.check(Site { ..site, level: :error }, context, now, event).is_enabled
+  claim filter.check_with(Site { ..site, level: :error }, context, now, event).is_enabled
 }

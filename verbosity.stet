@@ -127,15 +127,24 @@ pub fn Filter.next_expiry(self) -> Moment? {
   @policy.rules.filter_map(rule => rule.directive.expires).min()
 }
 
-// The full check: whether a site's event is enabled, and by which directive. The event's own
-// `fields` count as one more operation, which has no name and is entered last, for this check
-// alone.
-pub fn Filter.check(
+// The full check: whether a site's event is enabled, and by which directive.
+pub fn Filter.check(self, site: Site, context: Context, now: Moment) -> Decision {
+  claim @policy.is_right(result, site, context.operations, now, [])
+  claim result == @check_with(site, context, now, [])
+
+  @policy.decide(site, context.operations, now)
+}
+
+// The full check, for an event that has its own fields. They count as one more operation, which has
+// no name and is entered last, for this check alone.
+//
+// They aren't an optional argument of `check`, since a caller's port would then have to pass them.
+pub fn Filter.check_with(
   self,
   site: Site,
   context: Context,
   now: Moment,
-  fields: [Field] = [],
+  fields: [Field],
 ) -> Decision {
   claim @policy.is_right(result, site, context.operations, now, fields)
 
@@ -182,21 +191,30 @@ pub fn Filter.classification(self, id: SiteId) -> Classification {
 }
 
 // Gives the same answer as `check`, and only does that work if the site is conditional.
-pub fn Filter.is_enabled(
+pub fn Filter.is_enabled(self, id: SiteId, context: Context, now: Moment) -> Bool {
+  require @is_registered(id)
+
+  claim result == @check(@site(id), context, now).is_enabled
+
+  @is_enabled_with(id, context, now, [])
+}
+
+// Does the same for `check_with`.
+pub fn Filter.is_enabled_with(
   self,
   id: SiteId,
   context: Context,
   now: Moment,
-  fields: [Field] = [],
+  fields: [Field],
 ) -> Bool {
   require @is_registered(id)
 
-  claim result == @check(@site(id), context, now, fields).is_enabled
+  claim result == @check_with(@site(id), context, now, fields).is_enabled
 
   match @classification(id) {
     :always => true
     :never => false
-    :conditional => @check(@site(id), context, now, fields).is_enabled
+    :conditional => @check_with(@site(id), context, now, fields).is_enabled
   }
 }
 

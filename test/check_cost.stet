@@ -22,7 +22,7 @@ fn time_checking(ending: Ending, operation_count: Int, check_count: Int) -> Dura
 
   start = Clock.monotonic()
   for turn in 0..check_count {
-    decision = filter.check(site, context, noon + turn * 1s, [("status", status)])
+    decision = filter.check_with(site, context, noon + turn * 1s, [("status", status)])
     if decision.is_enabled != (ending != :unmatched) { panic("the answer is wrong") }
   }
 

@@ -274,7 +274,7 @@ test "chains agree with the model in every short context" (chains: [Chain; 5], p
         for event in few_scopes.filter(scope => scope.name == :unnamed) {
           expected = decide(world.model, place, scopes + [event], second)
           now = Moment.from_seconds(second)
-          expect world.filter.check(site_of(place), context, now, fields_of(event)) == expected
+          expect world.filter.check_with(site_of(place), context, now, fields_of(event)) == expected
           answers.add(expected.is_enabled)
         }
       }
@@ -418,8 +418,13 @@ fn World.expect_answers(self, context: Context, pairs: Pairs) {
     for second in -1..=3 {
       now = Moment.from_seconds(second)
       expected = decide(@model, site.place, scopes, second)
-      expect @filter.check(site_of(site.place), context, now, fields) == expected
-      expect @filter.is_enabled(site.id, context, now, fields) == expected.is_enabled
+      expect @filter.check_with(site_of(site.place), context, now, fields) == expected
+      expect @filter.is_enabled_with(site.id, context, now, fields) == expected.is_enabled
+      if pairs.is_empty() {
+        expect @filter.check(site_of(site.place), context, now) == expected
+        expect @filter.is_enabled(site.id, context, now) == expected.is_enabled
+      }
+
       for cache in @caches {
         if cache.due.has(index) or cache.held.get(index) == :conditional { continue }
         expect cache.held.get(index) == if expected.is_enabled { :always } else { :never }

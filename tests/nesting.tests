@@ -10,7 +10,7 @@ fn detailed_events(now: Moment) -> List<Text> {
   for (customer, status) in [("acme", "200"), ("acme", "500"), ("bolt", "500")] {
     context.inside("request", [("customer", customer)], (edit request, _) => {
       request.inside("query", [("table", "orders")], (query, _) => {
-        if filter.is_enabled(done, query, now, [("status", status)]) {
+        if filter.is_enabled_with(done, query, now, [("status", status)]) {
           events.push("{status} for {customer}")
         }
       })

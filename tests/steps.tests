@@ -24,8 +24,8 @@ fn Bench.add(edit self, text: Str) {
 
 // Directives are numbered from 1, in the order that they were added.
 fn Bench.answer(self, context: Context, fields: [Field] = [], now: Moment = noon + 1m) -> Text {
-  decision = @filter.check(query_debug, context, now, fields)
-  expect @filter.is_enabled(@site, context, now, fields) == decision.is_enabled
+  decision = @filter.check_with(query_debug, context, now, fields)
+  expect @filter.is_enabled_with(@site, context, now, fields) == decision.is_enabled
   decider = decision.directive.map(id => "{id}") else "default"
   "{if decision.is_enabled { "enabled" } else { "disabled" }} by {decider}"
 }

@@ -1,20 +1,16 @@
 // Several tasks share one Filter, and each has its own Context.
 import tasks
-import verbosity { Context, Directive, Field, Filter, Site, SiteId }
+import verbosity { Context, Directive, Filter, Site, SiteId }
 
 type Diagnostics { filter: Filter }
 
-shared port Shared = Diagnostics { add, remove_expired, is_enabled, is_enabled_for }
+shared port Shared = Diagnostics { add, remove_expired, is_enabled }
 
 fn Diagnostics.add(edit self, directive: Directive) { _ = @filter.add(directive) }
 fn Diagnostics.remove_expired(edit self, now: Moment) { _ = @filter.remove_expired(now) }
 
 fn Diagnostics.is_enabled(self, site: SiteId, context: Context, now: Moment) -> Bool {
   @filter.is_enabled(site, context, now)
-}
-
-fn Diagnostics.is_enabled_for(self, site: SiteId, context: Context, fields: List<Field>) -> Bool {
-  @filter.is_enabled(site, context, Moment.epoch(), fields)
 }
 
 // Handles one long request, and returns the minutes at which its event was enabled.
@@ -59,17 +55,26 @@ test "requests that run at the same time each get their own customer's detail" {
   }
 }
 
+// A port drops a method's default arguments, so giving one to a check would break its callers.
+shared port Checks = Filter { check, is_enabled, is_enabled_with }
+
 test "tasks that share a request don't see the fields of one another's events" {
   var filter = Filter.new(:info), context = Context.new()
   site = filter.register(Site { component: "db", level: :debug })
   _ = filter.add(verbosity.parse("debug in request then where status=500", Moment.epoch())[0])
   _ = context.enter("request")
   statuses: List<Text> = ["500", "200", "500", "404"]
-  with Shared = Diagnostics { filter } {
-    answers = simulate(() => tasks.map(statuses, status => Shared.is_enabled_for(site, context, [
-      ("status", status),
-    ])))
+  with Checks = filter {
+    answers = simulate(() => tasks.map(statuses, status => {
+      Checks.is_enabled_with(site, context, Moment.epoch(), [("status", status)])
+    }))
 
     expect answers == [true, false, true, false]
+    expect not Checks.is_enabled(site, context, Moment.epoch())
+    expect not Checks.check(
+      Site { component: "db", level: :debug },
+      context,
+      Moment.epoch(),
+    ).is_enabled
   }
 }
