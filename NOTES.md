@@ -6,6 +6,10 @@
   printed `12:00:00.000Z`, and today's calls have to work unchanged. To do both, only a directive
   with several steps leaves out `.000`. One form for all would be tidier, but would change what
   existing programs print. Both forms parse to the same time.
+- **Is it all right that changing a scope can now need one more test?** `operation` and `fields` are
+  the first step, which can't be empty if there are later ones. So a program that proves its guards,
+  and sets those to something that may be empty on a Directive that it didn't build, has to rule
+  that out or clear `later_steps` too. Nothing changes at run time for a directive with one step.
 
 ## Rules that must always hold
 1. If I was told that a site is always or never enabled, a full check says the same, in every

@@ -26,6 +26,8 @@ pub fn Directive.selects(self, name: Str, fields: [Field]) -> Bool {
 }
 
 fn Directive.selects_at(self, step: Size, name: Str, fields: [Field]) -> Bool {
+  proved require step <= @later_steps.size
+
   if step == 0 { return @selects(name, fields) }
   later = @later_steps[step - 1]
   (later.operation.is_empty() or later.operation == name)
