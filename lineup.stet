@@ -37,7 +37,14 @@ fn Lineup.add(edit self, take rule: Rule) -> Edit {
 
   at = @groups.find_where(group => group.has_scope_of(rule)) else @groups.size
   if at == @groups.size { @groups.push(Group { rules: [] }) }
-  @groups[at].add(rule)
+  added = @groups[at].add(rule)
+
+  // No other group has this scope. Without this the search is long.
+  prove every index, group in @groups {
+    index == at or (group.is_apart_from(@groups[at]) and @groups[at].is_apart_from(group))
+  }
+
+  added
 }
 
 fn Lineup.remove_where(edit self, is_removed: pure fn(Rule) -> Bool) -> List<Edit> {
