@@ -39,8 +39,8 @@
 
 ## Other rules
 - A limit forbids the events that it covers and that its level doesn't include. The full check names
-  it even if the event would have been disabled anyway. Of several, it names the one with the longest
-  component, and then the newest.
+  it even if the event would have been disabled anyway. Of several, it names the one with the
+  longest component, and then the newest.
 - A limit has no steps or expiry. Text that gives it one is refused at that word, and a program that
   gives it one panics before the limit can reach a Filter.
 - Directive has the fields `is_limit` and `later_steps`, so a pattern that doesn't list them needs
@@ -57,8 +57,8 @@
 - A step tests one operation, which has to have all of its fields, and its name if it gives one. It
   doesn't matter when a field was set. Only a last step without `in` can match an event's fields.
 - A site whose answer depends on an override is conditional, even while the override enables it.
-- A cache needn't survive its Filter being replaced or rolled back, and has to start again. Reloading
-  on the same Filter keeps the caches and the running overrides.
+- A cache needn't survive its Filter being replaced or rolled back, and has to start again.
+  Reloading on the same Filter keeps the caches and the running overrides.
 - An operation's id only has a meaning in its own Context, and in copies that are made afterward.
   Another Context ignores it, unless it entered the very same operation at that point.
 - An override stops applying at the very moment of its expiry. One that has already expired can be
@@ -74,7 +74,8 @@
 - `Directive.precedence` and `selects` only look at the first step. `rank` and `Rule.outranks` count
   every step.
 - Leaving an operation twice, or setting a field on one that was left, does nothing.
-- `inside` only leaves its own operation, so one that its work entered by hand and didn't leave stays.
+- `inside` only leaves its own operation, so one that its work entered by hand and didn't leave
+  stays.
 - A copy of a Context is independent, so it stays inside an operation that the original leaves.
 - A site stays listed if its classification changed and then changed back.
 - Sites can't be unregistered, and registering an equal Site again makes another one.

@@ -209,16 +209,17 @@ Caching:
   `is_enabled_with` with `check_with`.
 
 Steps:
-- A directive is in scope just when each step can be given its own open operation, in order, counting
-  the event's fields as the last. Adding a step anywhere never makes it apply where it didn't.
+- A directive is in scope just when each step can be given its own open operation, in order,
+  counting the event's fields as the last. Adding a step anywhere never makes it apply where it
+  didn't.
 - A check with an event's fields gives the answer and the deciding directive that it would inside
   one more operation, which has those fields and no name. A check can't change a Filter or a
   Context, so they affect no other event.
 
 Deciding:
 - The directive that `check` names applies to the event, and gives the answer by the order of the
-  levels above. Unless a limit applies, it comes first by the three rules above. If none applies, the
-  default gives the answer.
+  levels above. Unless a limit applies, it comes first by the three rules above. If none applies,
+  the default gives the answer.
 - A lone override takes effect in its component and operations, whatever the standing directives
   say, except where a limit applies.
 - A component's errors are enabled wherever any of its other events are.
