@@ -2,7 +2,6 @@
 
 part steps, syntax, proofs/steps
 
-import hint
 import json
 import scan { ParseError, Scanner }
 import time
@@ -83,7 +82,6 @@ pub fn Directive.rank(self) -> (Bool, i128, Int, Int) {
   claim result.1 == total_fields(steps_of(self)) and result.2 == total_names(steps_of(self))
   claim never panics
 
-  hint.no_inline()
   var field_count: i128 = count_distinct(@fields), name_count = Int(not @operation.is_empty())
   for at, step in @later_steps {
     invariant field_count == without_repeats(@fields).size + total_fields(@later_steps[..at])

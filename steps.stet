@@ -60,7 +60,6 @@ fn Directive.matches_in_order(self, operations: [Operation], event_fields: [Fiel
 
   claim result == fits(steps, frames)
 
-  hint.no_inline()
   var step = 0
   for at, operation in operations {
     invariant 0 <= step < steps.size and fit_up_to(steps, frames[..at], step)

@@ -1,6 +1,5 @@
 // Compares the package with a slow model, in a world so small that directives often overlap and a
 // site can be classified by trying every situation. The model calls nothing of the package's.
-import arrays
 import verbosity {
   Classification, Context, Decision, Directive, DirectiveId, Field, Filter, Level, OperationId,
   Revision, Site, SiteId, Verbosity,
@@ -253,15 +252,15 @@ test "chains agree with the model in every short context" (chains: [Chain; 5], p
   place = Place { component: :db, level: :debug }
   world.take_step(edit outside, :register(place))
   steps = chains.map(chain => {
-    [first, second, third] = arrays.map(chain.scopes, at => few_scopes[at])
+    scopes = chain.scopes.map(at => few_scopes[at])
     setting = Setting {
       component: if chain.is_for_db { :db } else { :root },
-      scope: first,
+      scope: scopes[0],
       verbosity: if chain.is_detailed { :debug } else { :info },
       expires: if chain.is_override { 1 } else { none },
     }
 
-    Step.add_chain(setting, [second, third])
+    Step.add_chain(setting, scopes[1..])
   })
 
   for step in steps + [:remove(pick)] {
