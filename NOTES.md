@@ -1,15 +1,10 @@
 # Notes
 
 ## Open questions
-- **Should every directive print a whole second without `.000`?** The ticket for steps has one with
-  several steps print `until 2027-01-06T12:00:00Z` as it was typed. But directives have always
-  printed `12:00:00.000Z`, and today's calls have to work unchanged. To do both, only a directive
-  with several steps leaves out `.000`. One form for all would be tidier, but would change what
-  existing programs print. Both forms parse to the same time.
-- **Is it all right that changing a scope can now need one more test?** `operation` and `fields` are
-  the first step, which can't be empty if there are later ones. So a program that proves its guards,
-  and sets those to something that may be empty on a Directive that it didn't build, has to rule
-  that out or clear `later_steps` too. Nothing changes at run time for a directive with one step.
+- **Should renewing bring back an override that has expired, but hasn't been cleaned up?** The
+  ticket for renewing doesn't list that among the calls that renew nothing. But it would break rule
+  3, and whether a late renewal worked would depend on when `remove_expired` last ran. So it renews
+  nothing, and an operator who is too late has to add the override again.
 
 ## Rules that must always hold
 1. If I was told that a site is always or never enabled, a full check says the same, in every
@@ -36,6 +31,8 @@
 12. An event's fields count as one more operation, which has no name and is entered last. They
     affect no other event.
 13. For each directive, a check's time grows no faster than the operations and the steps together.
+14. A renewed override keeps its id, and wins and loses against the same directives as before.
+15. Renewing never makes an override end sooner, and never changes another directive.
 
 ## Other rules
 - A limit forbids the events that it covers and that its level doesn't include. The full check names
@@ -47,6 +44,9 @@
   `..`. A program has to test `is_limit` before it adds a scope or an expiry to a directive.
 - No step among several is empty. A program that makes one panics, as it does if it clears
   `operation` and `fields` and leaves `later_steps`.
+- Changing a scope can need one more test. If a program proves its guards, and sets `operation` or
+  `fields` to something that may be empty on a Directive that it didn't build, it has to rule that
+  out or clear `later_steps` too.
 - `then` is only a keyword in lower case, without quotes, and after a step.
 - `limit` is only a keyword in lower case, without quotes, and with no `=` after it.
 - If no limit applies, one directive decides: an override beats a standing directive, then the more
@@ -64,7 +64,12 @@
 - An override stops applying at the very moment of its expiry. One that has already expired can be
   added, and does nothing.
 - Expiry goes by the time that the caller passes. If their clock is set back, an override that
-  hasn't been removed applies again.
+  hasn't been removed applies again, and can be renewed.
+- A renewed override ends the given duration after the given time, unless it was going to end later.
+  Either way, the call returns the expiry that it now has. It keeps its place in the list.
+- Nothing is renewed if the duration isn't positive, or the id is that of a standing directive, a
+  limit, or an override that has been removed or has expired by the given time.
+- Every expiry prints with a fraction, so a whole second has `.000`. It parses with or without one.
 - Names and values are compared exactly, byte by byte. Only a level may be typed in any case.
 - An operation may have several values for one field, and a directive matches any of them.
   `set_field` replaces them all.
