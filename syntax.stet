@@ -29,13 +29,7 @@ Directive is Shown {
       print_step(edit line, step.operation, step.fields)
     }
 
-    if @expires is some(expiry) {
-      // NOTES.md says why only a directive with several steps drops an empty fraction.
-      var stamp = time.format(expiry)
-      if not @later_steps.is_empty() { stamp = stamp.replace(".000Z", "Z") }
-      line.add(" until {stamp}")
-    }
-
+    if @expires is some(expiry) { line.add(" until {time.format(expiry)}") }
     line
   }
 }

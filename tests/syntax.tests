@@ -26,7 +26,6 @@ expect reprinted("in=info in where where and=for") == ["in=info in where where a
 
 test "a directive with several steps" {
   text = `db=debug where customer="Acme Ltd" then in query then where status=500 and retry=yes`
-  typed = "{text} until 2027-01-06T12:00:00Z"
   expect parse("{text} for 10m", noon) == [
     Directive {
       component: "db",
@@ -40,7 +39,8 @@ test "a directive with several steps" {
     },
   ]
 
-  expect reprinted(typed) == [typed]
+  printed = "{text} until 2027-01-06T12:00:00.000Z"
+  expect reprinted("{text} until 2027-01-06T12:00:00Z; {printed}") == [printed, printed]
 }
 
 test "then is still a name anywhere but after a step" {
