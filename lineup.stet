@@ -26,7 +26,7 @@ pub type Edit { before: Group, after: Group }
 
 fn Lineup.add(edit self, take rule: Rule) -> Edit {
   proved require every other: Rule {
-    if @has(other) { other.id < rule.id }
+    if @has(other) { other.id != rule.id }
   }
 
   claim every other: Rule { @has(other) == ((old self).has(other) or other == old rule) }
@@ -94,7 +94,7 @@ fn Group.has_scope_of(self, rule: Rule) -> Bool {
 
 fn Group.add(edit self, take rule: Rule) -> Edit {
   proved require every other in @rules {
-    other.id < rule.id and same_scope(other.directive, rule.directive)
+    other.id != rule.id and same_scope(other.directive, rule.directive)
   }
 
   claim every other: Rule {

@@ -59,6 +59,7 @@ fn default_rule(level: Verbosity) -> Rule {
 }
 
 // The rules that were added or removed, what that did to the lineup, and which of them are limits.
+// A rule whose expiry was changed is here twice, as it was and as it is.
 pub type Change {
   pub readonly rules: List<Rule>,
   pub readonly edits: List<Edit> = [],
@@ -103,6 +104,31 @@ pub fn Policy.remove_where(edit self, is_removed: pure fn(Rule) -> Bool) -> Chan
   @limits.retain(rule => not is_removed(rule))
   edits = @lineup.remove_where(rule => rule.id != default_id and is_removed(rule))
   Change { rules: removed, edits, limits: removed_limits, is_removal: true }
+}
+
+// Gives an override another expiry. It keeps its id and its place, and so its rank.
+pub fn Policy.set_expiry(edit self, at: Size, expiry: Moment) -> Change {
+  proved require at < @rules.size and @rules[at].directive.expires is not none
+
+  claim @rules.size == old @rules.size and every index, rule in old @rules {
+    @rules[index] == if index == at { rule.ending_at(expiry) } else { rule }
+  }
+
+  claim @default_level == old @default_level
+  claim @follows(old self, result)
+
+  before = copy @rules[at]
+  after = before.ending_at(expiry)
+  @rules[at] = after
+  var edits = @lineup.remove_where(rule => rule.id == before.id)
+  edits.push(@lineup.add(after))
+  Change { rules: [before, after], edits }
+}
+
+fn Rule.ending_at(self, expiry: Moment) -> Rule {
+  proved require not @directive.is_limit
+
+  Rule { id: @id, directive: Directive { ..@directive, expires: expiry } }
 }
 
 // The full check: whether a site's event is enabled inside these operations, and by which

@@ -97,6 +97,24 @@ pub fn Filter.add(edit self, take directive: Directive) -> DirectiveId {
   added.rules[0].id
 }
 
+// Makes an override end `duration` after `now`, unless it was going to end later, and returns the
+// expiry that it then has. It keeps its id and its place, and counts as no newer than it was.
+//
+// Returns none and changes nothing if the duration isn't positive, or the id isn't that of an
+// override that's still running. One that has expired is as good as removed, cleaned up or not.
+pub fn Filter.renew(edit self, id: DirectiveId, now: Moment, duration: Duration) -> Moment? {
+  if duration <= 0s { return none }
+  at = try @policy.rules.find_where(rule => rule.id == id)
+  expiry = try @policy.rules[at].directive.expires
+  if expiry <= now { return none }
+  wanted = now + duration
+  if wanted <= expiry { return expiry }
+
+  renewed = @policy.set_expiry(at, wanted)
+  reclassify(edit @entries, edit @revision, @policy, renewed)
+  wanted
+}
+
 // Removes a directive. Returns false if it had already been removed.
 pub fn Filter.remove(edit self, id: DirectiveId) -> Bool {
   claim @rules() == (old self).rules().filter(rule => rule.id != id)
