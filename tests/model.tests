@@ -158,6 +158,7 @@ type Step =
   | add(Setting)
   | add_chain(Setting, Later)
   | add_limit(Limit)
+  | renew(Renewal)
   | remove(Pick)
   | remove_expired(Second)
   | register(Place)
@@ -165,6 +166,9 @@ type Step =
   | act(Action)
   | emit(Pairs)
   | inside(Scope, Actions, Ending)
+
+// Its duration is from `now` to `until`, so it may not be positive.
+data Renewal { pick: Pick, now: Second, until: Second }
 
 type Action = enter(Scope) | leave(Pick) | set_field(Pick, Pair)
 type Actions = List<Action> where it.size <= 3
@@ -223,6 +227,35 @@ test "the package agrees with the model as limits come and go" (
     + settings.first_items(4).map(setting => Step.add(setting))
     + picks.map(pick => Step.remove(pick))
     + limits.map(limit => Step.add_limit(limit))
+  for step in steps {
+    world.take_step(edit context, :catch_up(:first))
+    world.take_step(edit context, step)
+    world.expect_agreement(context)
+  }
+}
+
+data Rival { component: Component, is_scoped: Bool, is_detailed: Bool }
+
+// Random steps seldom renew an override that hides another or is hidden, so these share two scopes.
+test "the package agrees with the model as rival overrides are renewed" (
+  rivals: [Rival; 4],
+  renewals: [Renewal; 6],
+  cleaned_at: Second,
+) {
+  var world = World {}, context = Context.new()
+  settings = rivals.map(rival => Setting {
+    component: rival.component,
+    scope: Scope { name: if rival.is_scoped { :request } else { :unnamed }, pairs: [] },
+    verbosity: if rival.is_detailed { :debug } else { :info },
+    expires: 1,
+  })
+
+  // Each is tried again at the start, when every override is still running.
+  tries: List<Renewal> = renewals.flat_map(renewal => [renewal, Renewal { ..renewal, now: 0 }])
+  steps = Component.all.map(component => Step.register(Place { component, level: :debug }))
+    + settings.map(setting => Step.add(setting))
+    + tries.map(renewal => Step.renew(renewal))
+    + [:remove_expired(cleaned_at)]
   for step in steps {
     world.take_step(edit context, :catch_up(:first))
     world.take_step(edit context, step)
@@ -294,6 +327,7 @@ fn World.take_step(edit self, edit context: Context, step: Step) {
       @model.limits.push((id, limit))
       @reclassify()
     }
+    :renew(renewal) => if not @added.is_empty() { @renew(renewal) }
     :remove(pick) => if not @added.is_empty() {
       id = @added[pick % @added.size]
       expect @filter.remove(id) == @listed().any(entry => entry.0 == id)
@@ -354,6 +388,22 @@ fn World.add(edit self, directive: Directive) -> DirectiveId {
   expect not @added.has(id)
   @added.push(id)
   id
+}
+
+fn World.renew(edit self, renewal: Renewal) {
+  id = @added[renewal.pick % @added.size]
+  seconds = renewal.until - renewal.now
+  var expected: Moment? = none
+  for edit added in @model.settings {
+    expiry = added.setting.expires else continue
+    if added.id != id or seconds <= 0 or renewal.now >= expiry { continue }
+    latest = max(expiry, renewal.until)
+    added.setting.expires = latest
+    expected = Moment.from_seconds(latest)
+  }
+
+  expect @filter.renew(id, Moment.from_seconds(renewal.now), seconds * 1s) == expected
+  @reclassify()
 }
 
 // The model's directives of both kinds, in the order that they were added.

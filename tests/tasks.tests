@@ -1,13 +1,17 @@
 // Several tasks share one Filter, and each has its own Context.
 import tasks
-import verbosity { Context, Directive, Filter, Site, SiteId }
+import verbosity { Context, Directive, DirectiveId, Filter, Site, SiteId }
 
 type Diagnostics { filter: Filter }
 
-shared port Shared = Diagnostics { add, remove_expired, is_enabled }
+shared port Shared = Diagnostics { add, renew, remove_expired, is_enabled }
 
 fn Diagnostics.add(edit self, directive: Directive) { _ = @filter.add(directive) }
 fn Diagnostics.remove_expired(edit self, now: Moment) { _ = @filter.remove_expired(now) }
+
+fn Diagnostics.renew(edit self, id: DirectiveId, now: Moment, duration: Duration) -> Moment? {
+  @filter.renew(id, now, duration)
+}
 
 fn Diagnostics.is_enabled(self, site: SiteId, context: Context, now: Moment) -> Bool {
   @filter.is_enabled(site, context, now)
@@ -52,6 +56,29 @@ test "requests that run at the same time each get their own customer's detail" {
     )
 
     expect acme == [1, 2] and bolt == [2, 3, 4, 5] and core == []
+  }
+}
+
+test "of renewals at the same time, the longest counts, and a late one never does" {
+  var filter = Filter.new(:info)
+  start = Moment.epoch()
+  site = filter.register(Site { component: "db", level: :debug })
+  running = filter.add(Directive { level: :debug, expires: start + 10m })
+  ended = filter.add(Directive { level: :off, expires: start + 5m })
+  now = start + 8m
+  with Shared = Diagnostics { filter } {
+    (short, long, late, _) = simulate(
+      () => tasks.all(
+        () => Shared.renew(running, now, 10m),
+        () => Shared.renew(running, now, 20m),
+        () => Shared.renew(ended, now, 30m),
+        () => Shared.remove_expired(now),
+      )
+    )
+
+    expect (short == now + 10m or short == long) and long == now + 20m and late is none
+    expect Shared.is_enabled(site, Context.new(), now + 20m - 1us)
+    expect not Shared.is_enabled(site, Context.new(), now + 20m)
   }
 }
 
