@@ -94,6 +94,20 @@ fn time_changing(edit filter: Filter, change: Str, limit: Duration) -> Duration 
   Clock.monotonic() - start
 }
 
+// The override covers every site, and each renewal makes it end later.
+fn time_renewing(edit filter: Filter, limit: Duration) -> Duration {
+  id = filter.add(verbosity.parse("trace in request for 1m", noon)[0])
+  start = Clock.monotonic()
+  for minutes in 2..=100 {
+    if filter.renew(id, noon, minutes * 1m) != noon + minutes * 1m { panic("it wasn't renewed") }
+    if Clock.monotonic() - start > limit { break }
+  }
+
+  spent = Clock.monotonic() - start
+  _ = filter.remove(id)
+  spent
+}
+
 // `time` runs a workload among many directives or among few, and may give up at a limit. A busy
 // machine can slow one run, but a real slowdown shows in all five.
 fn keeps_pace(what: Str, time: fn(Bool, Duration) -> Duration fails ParseError) -> Bool {
@@ -122,6 +136,13 @@ fn main() -> u8 {
 
       is_steady = is_steady and kept_pace
     }
+
+    renewing_kept_pace = keeps_pace("{crowd}, then renewing", (is_crowded, limit) => {
+      edit filter = if is_crowded { many } else { few }
+      time_renewing(edit filter, limit)
+    })
+
+    is_steady = is_steady and renewing_kept_pace
   }
 
   if is_steady { 0 } else { 1 }
