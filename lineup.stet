@@ -83,6 +83,26 @@ fn Lineup.remove_where(edit self, is_removed: pure fn(Rule) -> Bool) -> List<Edi
   edits
 }
 
+// Puts a rule in place of the one with its id.
+fn Lineup.replace(edit self, rule: Rule) -> List<Edit> {
+  claim every other: Rule {
+    @has(other) == (other == rule or ((old self).has(other) and other.id != rule.id))
+  }
+
+  claim @follows(old self, result)
+  claim every one in result {
+    every other: Rule {
+      if one.moves(other) {
+        other == rule or ((old self).has(other) and other.id == rule.id)
+      }
+    }
+  }
+
+  var edits = @remove_where(other => other.id == rule.id)
+  edits.push(@add(rule))
+  edits
+}
+
 fn Group.has_scope_of(self, rule: Rule) -> Bool {
   claim every other in @rules {
     same_scope(other.directive, rule.directive) == result

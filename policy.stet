@@ -38,6 +38,7 @@ pub type Policy {
         or rule == default_rule(@default_level))
   }
   claim @next_id > 0 and every rule in @rules { 0 < Int(rule.id) < @next_id }
+  claim @rules.all_distinct(rule => rule.id)
   claim every a in @rules {
     every b in @rules {
       if a.id == b.id { a == b }
@@ -120,9 +121,11 @@ pub fn Policy.set_expiry(edit self, at: Size, expiry: Moment) -> Change {
   before = copy @rules[at]
   after = before.ending_at(expiry)
   @rules[at] = after
-  var edits = @lineup.remove_where(rule => rule.id == before.id)
-  edits.push(@lineup.add(after))
-  Change { rules: [before, after], edits }
+  prove every rule: Rule {
+    @rules.has(rule) == (rule == after or ((old @rules).has(rule) and rule != before))
+  }
+
+  Change { rules: [before, after], edits: @lineup.replace(after) }
 }
 
 fn Rule.ending_at(self, expiry: Moment) -> Rule {

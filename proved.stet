@@ -8,11 +8,17 @@ import ./verbosity {
   Site, SiteId, Step,
 }
 
-pub type Change = add(Directive) | remove(DirectiveId) | remove_expired(Moment) | register(Site)
+pub type Change =
+  | add(Directive)
+  | renew(DirectiveId, Moment, Duration)
+  | remove(DirectiveId)
+  | remove_expired(Moment)
+  | register(Site)
 
 fn apply(edit filter: Filter, change: Change) {
   match change {
     :add(directive) => _ = filter.add(directive)
+    :renew(id, now, duration) => _ = filter.renew(id, now, duration)
     :remove(id) => _ = filter.remove(id)
     :remove_expired(now) => _ = filter.remove_expired(now)
     :register(site) => _ = filter.register(site)
@@ -398,7 +404,11 @@ pub fn expired_override_might_never_have_been(
     }
 
     apply(edit spared, change)
-    apply(edit had, if change is :remove(other) { :remove(renumber(other, id)) } else { change })
+    apply(edit had, match change {
+      :remove(other) => :remove(renumber(other, id))
+      :renew(other, at, duration) => :renew(renumber(other, id), at, duration)
+      else => change
+    })
   }
 
   expected = spared.check_with(site, context, now, event)

@@ -103,6 +103,24 @@ pub fn Filter.add(edit self, take directive: Directive) -> DirectiveId {
 // Returns none and changes nothing if the duration isn't positive, or the id isn't that of an
 // override that's still running. One that has expired is as good as removed, cleaned up or not.
 pub fn Filter.renew(edit self, id: DirectiveId, now: Moment, duration: Duration) -> Moment? {
+  claim (result is not none)
+    == (duration > 0s and any rule in (old self).rules() {
+      rule.id == id and rule.directive.expires is some(due) and now < due
+    })
+
+  claim if result is none { identical(self, old self) }
+  claim @rules().size == (old self).rules().size and @next_id() == (old self).next_id()
+  claim every index, rule in (old self).rules() {
+    if rule.id == id and result is not none {
+      rule.directive.expires is some(due)
+        and result == max(due, now + duration)
+        and @rules()[index]
+          == Rule { id, directive: Directive { ..rule.directive, expires: result } }
+    } else {
+      @rules()[index] == rule
+    }
+  }
+
   if duration <= 0s { return none }
   at = try @policy.rules.find_where(rule => rule.id == id)
   expiry = try @policy.rules[at].directive.expires
