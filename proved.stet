@@ -375,12 +375,16 @@ pub fn expired_override_is_as_good_as_gone(
   filter.check_with(site, context, now, event) == before
 }
 
+// What may happen after an override is added.
+pub type Sequel = renew_it(Moment, Duration) | other(Change)
+
 // From an override's expiry on, the answer and its directive are those of a Filter that got all the
-// same changes, but never the override. The changes may clean it up or leave it there.
+// same changes, but never the override. The changes may clean it up or leave it there. Only a
+// renewal that comes before the expiry puts it off.
 pub fn expired_override_might_never_have_been(
   start: Filter,
   override: Directive,
-  changes: [Change],
+  sequels: [Sequel],
   site: Site,
   context: Context,
   now: Moment,
@@ -392,25 +396,35 @@ pub fn expired_override_might_never_have_been(
 
   var had = start, spared = start
   id = had.add(override)
-  for change in changes {
+  var ends = override.expires else panic("an override has an expiry")
+  for sequel in sequels {
     invariant Int(id) <= spared.next_id() and had.next_id() == spared.next_id() + 1
     invariant every rule in spared.rules() {
       any twin in had.rules() { is_twin(rule, twin, id) }
     }
 
     invariant every twin in had.rules() {
-      twin.directive == override and twin.id == id
+      twin.directive.expires == ends and twin.id == id
         or any rule in spared.rules() { is_twin(rule, twin, id) }
     }
 
-    apply(edit spared, change)
-    apply(edit had, match change {
-      :remove(other) => :remove(renumber(other, id))
-      :renew(other, at, duration) => :renew(renumber(other, id), at, duration)
-      else => change
-    })
+    match sequel {
+      :renew_it(at, duration) => {
+        _ = had.renew(id, at, duration)
+        if at < ends { ends = max(ends, at + duration) }
+      }
+      :other(change) => {
+        apply(edit spared, change)
+        apply(edit had, match change {
+          :remove(other) => :remove(renumber(other, id))
+          :renew(other, at, duration) => :renew(renumber(other, id), at, duration)
+          else => change
+        })
+      }
+    }
   }
 
+  if now < ends { return true }
   expected = spared.check_with(site, context, now, event)
   had.check_with(site, context, now, event)
     == Decision { ..expected, directive: expected.directive.map(other => renumber(other, id)) }
@@ -442,6 +456,60 @@ pub fn cleaning_up_changes_nothing(
   before = filter.check_with(site, context, now, event)
   _ = filter.remove_expired(cleaned_at)
   filter.check_with(site, context, now, event) == before
+}
+
+// Whatever is renewed, each directive keeps its id, and wins and loses against the same ones.
+pub fn renewing_keeps_the_ranking(
+  edit filter: Filter,
+  id: DirectiveId,
+  renewed_at: Moment,
+  duration: Duration,
+  a: Size,
+  b: Size,
+) -> Bool {
+  require a < filter.rules().size and b < filter.rules().size
+
+  claim result
+
+  before = copy filter.rules()
+  _ = filter.renew(id, renewed_at, duration)
+  after = filter.rules()
+  after[a].id == before[a].id and after[a].outranks(after[b]) == before[a].outranks(before[b])
+}
+
+// Renewing cuts nothing short. It only changes an answer from the override's old expiry until its
+// new one, and only by letting that override decide.
+pub fn renewing_only_adds_time(
+  edit filter: Filter,
+  id: DirectiveId,
+  renewed_at: Moment,
+  duration: Duration,
+  site: Site,
+  context: Context,
+  now: Moment,
+  event: [Field],
+) -> Bool {
+  claim result
+
+  had_ended = filter.directive(id)?.expires is some(expiry) and expiry <= now
+  before = filter.check_with(site, context, now, event)
+  is_running = filter.renew(id, renewed_at, duration) is some(ends) and now < ends
+  after = filter.check_with(site, context, now, event)
+  after == before or (had_ended and is_running and after.directive == id)
+}
+
+// The same request again gets the same reply, and changes no directive.
+pub fn renewing_twice_is_harmless(
+  edit filter: Filter,
+  id: DirectiveId,
+  now: Moment,
+  duration: Duration,
+) -> Bool {
+  claim result
+
+  first = filter.renew(id, now, duration)
+  rules = copy filter.rules()
+  filter.renew(id, now, duration) == first and filter.rules() == rules
 }
 
 // Adding a directive, and removing it again, changes no answer for another component, operation or
