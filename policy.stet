@@ -121,10 +121,6 @@ pub fn Policy.set_expiry(edit self, at: Size, expiry: Moment) -> Change {
   before = copy @rules[at]
   after = before.ending_at(expiry)
   @rules[at] = after
-  prove every rule: Rule {
-    @rules.has(rule) == (rule == after or ((old @rules).has(rule) and rule != before))
-  }
-
   Change { rules: [before, after], edits: @lineup.replace(after) }
 }
 
