@@ -23,7 +23,7 @@
 7. Directives that newer ones hide slow a change down no more than any others do.
 8. Directives with other steps add nothing to what a change costs for each site.
 9. While a limit stands, no event that it forbids is enabled, in any context, at any time, whatever
-   else is added or removed.
+   else is added, renewed or removed.
 10. For an event that a limit doesn't forbid, the answer and the deciding directive are what they
     would be without that limit.
 11. A directive is in scope just when its steps match separate open operations, in the order that

@@ -126,6 +126,7 @@ quiet, give it a *limit*, which is a standing directive that nothing overrides:
 | Call | What it does |
 |-|-|
 | `filter.add(directive)`, `remove(id)` | Change the directives. `rules()` lists them, and `directive(id)` finds one. |
+| `filter.renew(id, now, duration)` | Gives a running override more time. Returns its expiry, or none if it renewed nothing. |
 | `filter.check(site, context, now)` | The full check, which returns the answer and the deciding directive's id. The site needn't be registered. |
 | `filter.register(site)` | Returns an id for a place that emits events. Call it once for each place. |
 | `filter.is_enabled(id, context, now)` | Gives `check`'s answer, at once if the site is always or never enabled. |
@@ -147,9 +148,22 @@ that are made *afterward*. Don't pass them to any other, or keep them if you res
   end its own operation and lose that detail, and `set_field` would change it. Fields that were set
   after entry don't help to tell them apart.
 - A Filter panics at a site id or a revision that it hasn't reached. It takes any other id or
-  revision for its own, so it may answer for the wrong site, remove the wrong directive, or leave
-  a cached site unlisted and wrong. **If you replace a Filter or roll it back, empty each cache and
-  start it again from `Revision.start()`.** To reload its directives, keep it, as Reloading shows.
+  revision for its own, so it may answer for the wrong site, remove or renew the wrong directive, or
+  leave a cached site unlisted and wrong. **If you replace a Filter or roll it back, empty each
+  cache and start it again from `Revision.start()`.** To reload its directives, keep it, as
+  Reloading shows.
+
+## Renewing
+`filter.renew(id, now, 10m)` makes an override end ten minutes after `now`, unless it was going to
+end later, and returns the expiry that it then has. So sending the same request twice does no harm.
+
+- The override keeps its id and its place in `rules()`, and counts as no newer than it was.
+- The call returns none and changes nothing if the duration isn't positive, or the id is that of a
+  standing directive, a limit or a directive that has been removed.
+- **Renew before the expiry.** An override that has expired by `now` isn't renewed either, whether
+  or not it has been cleaned up, so add it again.
+- An override may now outlast one that hid it, or hide one that outlasted it. So catch each cache
+  up, as after any change.
 
 ## Caching
 To skip even the call and the clock, keep each site's classification where it's used. Start from
@@ -201,9 +215,9 @@ replaced. Limits add nothing to what another change costs for each site.
 Each of these holds whatever the nesting and the event's own fields.
 
 Caching:
-- After any changes to one Filter, including to its limits, a site that was classified as always or
-  never agrees with the full check in every context and at every time, unless it's listed for
-  reconsideration.
+- After any changes to one Filter, including renewals and changes to its limits, a site that was
+  classified as always or never agrees with the full check in every context and at every time,
+  unless it's listed for reconsideration.
 - A site is conditional only if its answer can vary, and is listed just if it's new or was
   reclassified. A new cache hears of every site. `is_enabled` always agrees with `check`, and
   `is_enabled_with` with `check_with`.
@@ -228,7 +242,7 @@ Deciding:
 
 Limits:
 - Until a limit is removed, an event that it forbids is disabled in every context and at every time,
-  and its site is never, whatever else is added or removed.
+  and its site is never, whatever else is added, renewed or removed.
 - `check` then names a limit that forbids the event: the one with the longest component, and then
   the newest.
 - For an event that a limit doesn't forbid, the answer and the deciding directive are the same
@@ -245,9 +259,18 @@ Leaving:
 
 Expiry:
 - From an override's expiry on, the answer and the deciding directive are those of a Filter that got
-  all the same changes, but never that override. Only the later directives' ids differ, by one.
+  all the same changes, but never that override. Only the later directives' ids differ, by one. A
+  renewal only puts that off if it comes before the expiry.
 - Removing an expired override changes no answer from its expiry on. `remove_expired` has something
   to remove just when `next_expiry` has come, and `directive` finds just the directive with that id.
+
+Renewing:
+- `renew` returns an expiry just when the duration is positive and the id is that of an override
+  that hasn't expired or been removed. That's the later of the old expiry and `now + duration`, and
+  the override then has it. Nothing else changes in the list of directives.
+- Every directive keeps its id, and wins and loses against the same ones as before.
+- An answer only changes from the old expiry until the new one, and only to the override's own.
+- The same call again returns the same, and changes no directive.
 
 `parse` never panics or loops forever.
 
