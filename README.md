@@ -212,15 +212,18 @@ A directive that a newer one hides costs as much as any other, so remove the one
 replaced. Limits add nothing to what another change costs for each site.
 
 ## What's proved
-Each of these holds whatever the nesting and the event's own fields.
+Each of these holds whatever the nesting and the event's own fields. They go by the `now` that you
+pass to each call, and assume that an id or a revision is used where it came from (see Calls).
 
 Caching:
 - After any changes to one Filter, including renewals and changes to its limits, a site that was
   classified as always or never agrees with the full check in every context and at every time,
   unless it's listed for reconsideration.
-- A site is conditional only if its answer can vary, and is listed just if it's new or was
-  reclassified. A new cache hears of every site. `is_enabled` always agrees with `check`, and
-  `is_enabled_with` with `check_with`.
+- A site is conditional only if its answer can vary. Past times count too, so an expired override
+  can keep a site conditional until it's removed.
+- A site is listed just if it's new or was reclassified, even if it has changed back since. A new
+  cache hears of every site.
+- `is_enabled` always agrees with `check`, and `is_enabled_with` with `check_with`.
 
 Steps:
 - A directive is in scope just when each step can be given its own open operation, in order,
@@ -234,15 +237,17 @@ Deciding:
 - The directive that `check` names applies to the event, and gives the answer by the order of the
   levels above. Unless a limit applies, it comes first by the three rules above. If none applies,
   the default gives the answer.
-- A lone override takes effect in its component and operations, whatever the standing directives
-  say, except where a limit applies.
-- A component's errors are enabled wherever any of its other events are.
+- If a Filter has only one override, it decides in its component and operations until it expires,
+  whatever the standing directives say, except where a limit applies.
+- If an event is enabled, so is an error with the same component, context, time and fields. An error
+  with other fields may not be, as under `db=off; db=debug where status=500`.
 - Adding a directive, or removing it again, changes no answer for another component, or where one of
   its steps matches neither an operation nor the event's fields.
+- `directive(id)` returns the directive with that id, or none if the Filter doesn't have it.
 
 Limits:
 - Until a limit is removed, an event that it forbids is disabled in every context and at every time,
-  and its site is never, whatever else is added, renewed or removed.
+  and its site is `:never`, whatever else is added, renewed or removed.
 - `check` then names a limit that forbids the event: the one with the longest component, and then
   the newest.
 - For an event that a limit doesn't forbid, the answer and the deciding directive are the same
@@ -250,9 +255,11 @@ Limits:
 
 Leaving:
 - After you leave an operation, every answer is that of a context which never entered it, whatever
-  other operations you entered or left and whatever fields you set in between.
+  other operations you entered or left and whatever fields you set in between. Operations that you
+  entered inside it stay open until you leave them too, and a copy of the Context isn't affected.
 - The same holds after `inside`, whether its work returns or fails. The work runs once, inside the
-  operation. This is proved for work that makes those calls, and returns an Int.
+  operation. This is proved for work that enters and leaves other operations, sets fields and
+  returns an Int.
 - `leave` removes just the operation with that id, and an answer whose directive is still in scope
   doesn't change.
 - Once an operation is left, its id can't end or change any later one in that Context.
@@ -260,17 +267,19 @@ Leaving:
 Expiry:
 - From an override's expiry on, the answer and the deciding directive are those of a Filter that got
   all the same changes, but never that override. Only the later directives' ids differ, by one. A
-  renewal only puts that off if it comes before the expiry.
+  renewal only puts that off if its `now` is before the expiry, however late the call is made.
 - Removing an expired override changes no answer from its expiry on. `remove_expired` has something
-  to remove just when `next_expiry` has come, and `directive` finds just the directive with that id.
+  to remove just when `next_expiry` has come.
 
 Renewing:
 - `renew` returns an expiry just when the duration is positive and the id is that of an override
   that hasn't expired or been removed. That's the later of the old expiry and `now + duration`, and
   the override then has it. Nothing else changes in the list of directives.
 - Every directive keeps its id, and wins and loses against the same ones as before.
-- An answer only changes from the old expiry until the new one, and only to the override's own.
-- The same call again returns the same, and changes no directive.
+- Renewing only changes answers for times from the old expiry until the new one, and only by letting
+  that override decide.
+- The same call again, with the same `now`, returns the same and changes no directive. With a later
+  `now`, it's another renewal.
 
 `parse` never panics or loops forever.
 
