@@ -1,10 +1,7 @@
 # Notes
 
 ## Open questions
-- **Should renewing bring back an override that has expired, but hasn't been cleaned up?** The
-  ticket for renewing doesn't list that among the calls that renew nothing. But it would break rule
-  3, and whether a late renewal worked would depend on when `remove_expired` last ran. So it renews
-  nothing, and an operator who is too late has to add the override again.
+None.
 
 ## Rules that must always hold
 1. If I was told that a site is always or never enabled, a full check says the same, in every
