@@ -1,6 +1,6 @@
 // Checks README.md's way of reloading the standing directives.
 import tasks
-import verbosity { Context, Filter, ParseError, Site, SiteId }
+import verbosity { Context, DirectiveId, Filter, ParseError, Site, SiteId }
 
 fn reload(edit filter: Filter, text: Str, now: Moment) {
   directives = verbosity.parse(text, now)  // If the text has a mistake, nothing changes.
@@ -20,59 +20,103 @@ test "README.md shows the function that's tested here" {
   expect reload_in(readme) is some(shown) and reload_in(this_file) == shown
 }
 
-const noon = Moment.from_seconds(1_800_000_000)
+const noon = Moment.from_seconds(1_799_236_800)  // On 2027-01-06.
 
-fn loaded(text: Str) -> Filter {
-  var filter = Filter.new(:info)
-  reload(edit filter, text, noon)
-  filter
+// What a program that reloads has to keep.
+data Program { filter: Filter = Filter.new(:info) }
+
+fn Program.load(edit self, text: Str, now: Moment = noon) { reload(edit @filter, text, now) }
+
+// Adds a directive directly, as the program itself or an operator would.
+fn Program.add(edit self, text: Str, now: Moment = noon) -> DirectiveId {
+  @filter.add(verbosity.parse(text, now)[0])
 }
 
-test "a reload lists the sites that it changes, and keeps the running overrides" {
-  var filter = loaded("db=debug; mail=debug for 10m")
-  override = filter.rules()[1].id
-  query = filter.register(Site { component: "db.query", level: :debug })
-  http = filter.register(Site { component: "http", level: :info })
-  mail = filter.register(Site { component: "mail", level: :debug })
-  seen = filter.revision
+fn Program.debug_site(edit self, component: Str) -> SiteId {
+  @filter.register(Site { component, level: :debug })
+}
 
-  reload(edit filter, "http=warn", noon + 1m)
+fn Program.ids(self) -> List<DirectiveId> { @filter.rules().map(rule => rule.id) }
+
+fn Program.lines(self) -> List<Text> { @filter.rules().map(rule => "{rule.directive}") }
+
+test "a reload lists the sites that it changes, and keeps the running overrides" {
+  var program = Program {}
+  program.load("db=debug")
+  override = program.add("mail=debug for 10m")
+  query = program.debug_site("db.query")
+  http = program.filter.register(Site { component: "http", level: :info })
+  mail = program.debug_site("mail")
+  seen = program.filter.revision
+
+  program.load("http=warn", noon + 1m)
+  filter = program.filter
   listing = filter.sites_to_reconsider(seen)
   expect listing.sites == [query, http]
   expect filter.classification(query) == :never and filter.classification(http) == :never
   decision = filter.check(filter.site(mail), Context.new(), noon + 1m)
   expect decision.is_enabled and decision.directive == override
 
-  rules = copy filter.rules()
-  expect reload(edit filter, "http=loud", noon + 2m) fails ParseError { line: 1, column: 6, .. }
-  expect filter.rules() == rules and filter.sites_to_reconsider(listing.revision).sites == []
+  expect program.load("http=loud", noon + 2m) fails ParseError { line: 1, column: 6, .. }
+  expect program.filter.rules() == filter.rules()
+  expect program.filter.sites_to_reconsider(listing.revision).sites == []
 }
 
-test "a reload replaces the limits" {
-  var filter = loaded("limit db=off; debug for 10m")
-  db = filter.register(Site { component: "db", level: :debug })
-  http = filter.register(Site { component: "http", level: :debug })
-  reload(edit filter, "limit http=off", noon)
-  expect filter.is_enabled(db, Context.new(), noon) and filter.classification(http) == :never
+test "a reload replaces the limits that were loaded" {
+  var program = Program {}
+  program.load("limit db=off")
+  _ = program.add("debug for 10m")
+  (db, http) = (program.debug_site("db"), program.debug_site("http"))
+  program.load("limit http=off")
+  expect program.filter.is_enabled(db, Context.new(), noon)
+  expect program.filter.classification(http) == :never
 }
 
-type Diagnostics { filter: Filter }
+test "a reload keeps a limit that the program added itself" {
+  var program = Program {}
+  sites = ["db.keys", "db.query", "http"].map(component => program.debug_site(component))
+  own = [program.add("limit db.keys=off"), program.add("mail=debug for 10m")]
+  program.load("db=debug; limit http=warn")
+  var cache = sites.map(id => program.filter.classification(id))
+  seen = program.filter.revision
+  expect cache == [:never, :always, :never]
 
-shared port Shared = Diagnostics { reload_from, is_enabled }
+  program.load("http=debug")
+  for id in program.filter.sites_to_reconsider(seen).sites {
+    cache[id.index] = program.filter.classification(id)
+  }
 
-fn Diagnostics.reload_from(edit self, text: Str) {
-  reload(edit @filter, text, noon) catch error { panic("{error}") }
+  expect cache == [:never, :never, :always]
+  expect cache == sites.map(id => program.filter.classification(id))
+
+  program.load("")
+  mail = program.debug_site("mail")
+  expect program.ids() == own and program.filter.is_enabled(mail, Context.new(), noon + 9m)
 }
 
-fn Diagnostics.is_enabled(self, site: SiteId) -> Bool {
-  @filter.is_enabled(site, Context.new(), noon)
+test "a reload goes by what it loaded, and not by what a directive says" {
+  var program = Program {}
+  program.load("db=debug; http=debug")
+  expect program.filter.remove(program.ids()[0])
+  own = program.add("http=debug")
+  program.load("mail=debug")
+  expect program.lines() == ["http=debug", "mail=debug"] and program.ids()[0] == own
 }
+
+shared port Shared = Program { reload_from, is_enabled }
+
+fn Program.reload_from(edit self, text: Str) {
+  @load(text) catch error { panic("{error}") }
+}
+
+fn Program.is_enabled(self, site: SiteId) -> Bool { @filter.is_enabled(site, Context.new(), noon) }
 
 test "tasks never see a gap between the old limits and the new ones" {
-  var filter = loaded("limit db.keys=off; debug for 10m")
-  keys = filter.register(Site { component: "db.keys", level: :debug })
-  query = filter.register(Site { component: "db.query", level: :debug })
-  with Shared = Diagnostics { filter } {
+  var program = Program {}
+  program.load("limit db.keys=off")
+  _ = program.add("debug for 10m")
+  (keys, query) = (program.debug_site("db.keys"), program.debug_site("db.query"))
+  with Shared = take program {
     _ = simulate(
       () => tasks.all(
         () => Shared.reload_from("warn; limit db.keys=warn"),
