@@ -103,6 +103,41 @@ test "a reload goes by what it loaded, and not by what a directive says" {
   expect program.lines() == ["http=debug", "mail=debug"] and program.ids()[0] == own
 }
 
+// So few lines that what's loaded is often the same as what was added directly.
+table Line | text: Str {
+  setting  | "db=debug"
+  scoped   | "off in health_check"
+  limit    | "limit db.keys=off"
+}
+
+type Lines = List<Line> where it.size <= 4
+
+// A number picks one of the directives that the Filter has.
+type Action = reload(Lines) | add(Line) | add_override | remove(u8) | clean_up
+
+test "a reload replaces what the last one loaded, and touches nothing else" (
+  actions: [Action; 24],
+) {
+  var program = Program {}, own = List<DirectiveId>()
+  for action in actions {
+    before = copy program.filter.rules()
+    match action {
+      :add(line) => own.push(program.add(line.text))
+      :add_override => own.push(program.add("db=warn for 1h"))
+      :remove(pick) => if not before.is_empty() {
+        expect program.filter.remove(before[Int(pick) % before.size].id)
+      }
+      :clean_up => _ = program.filter.remove_expired(noon + 1h)
+      :reload(lines) => {
+        program.load(lines.map(line => line.text).join("\n"))
+        kept = before.filter(rule => own.has(rule.id))
+        expect program.filter.rules().first_items(kept.size) == kept
+        expect program.lines()[kept.size..].join("\n") == lines.map(line => line.text).join("\n")
+      }
+    }
+  }
+}
+
 shared port Shared = Program { reload_from, is_enabled }
 
 fn Program.reload_from(edit self, text: Str) {
