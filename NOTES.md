@@ -30,6 +30,7 @@ None.
 13. For each directive, a check's time grows no faster than the operations and the steps together.
 14. A renewed override keeps its id, and wins and loses against the same directives as before.
 15. Renewing never makes an override end sooner, and never changes another directive.
+16. A reload, as README.md shows it, never removes a directive that reloading didn't load.
 
 ## Other rules
 - A limit forbids the events that it covers and that its level doesn't include. The full check names

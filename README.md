@@ -180,19 +180,25 @@ timer. `remove_expired` then lets the site become `:always` or `:never` again. O
 fixed, so ask `check` which directive gave it.
 
 ## Reloading
-Reload on the same Filter, so that caches stay valid and an operator's overrides keep running. Read
-the new text first, then remove the standing directives, and add the new ones:
+Reload on the same Filter, so that caches stay valid and an operator's overrides keep running. Keep
+the ids that were `loaded` beside the Filter, starting with an empty list, and load the first text
+this way too:
 
 ```stet
-fn reload(edit filter: Filter, text: Str, now: Moment) {
+fn reload(edit filter: Filter, edit loaded: List<DirectiveId>, text: Str, now: Moment) {
   directives = verbosity.parse(text, now)  // If the text has a mistake, nothing changes.
-  standing = filter.rules().filter(rule => rule.directive.expires is none)  // These include limits.
-  for rule in standing { _ = filter.remove(rule.id) }
-  for directive in directives { _ = filter.add(directive) }
+  for id in loaded { _ = filter.remove(id) }
+  loaded = directives.map(directive => filter.add(directive))
 }
 ```
-Then catch each cache up, as after any change. Midway there are no limits, so if tasks share the
-Filter, make the whole reload one call of its port, as tests/reload.tests does.
+- It removes what the last successful reload loaded, where that's still there, and adds the text's
+  directives in order, as the newest. All else keeps its id and order.
+- **A file that's cut short may load without error, and lose its own limits,** since even an empty
+  text is valid. So replace the file by renaming a complete one over it, and `add` a limit directly
+  if it must never lapse.
+- Catch each cache up afterward, as after any change.
+- Midway the text's limits are gone, so if tasks share the Filter, make the whole reload one call of
+  its port, as tests/reload.tests does.
 
 ## Speed
 bench/main.stet measured these, with 10,000 sites and overrides that each cover 100 of them. The

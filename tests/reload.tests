@@ -2,11 +2,10 @@
 import tasks
 import verbosity { Context, DirectiveId, Filter, ParseError, Site, SiteId }
 
-fn reload(edit filter: Filter, text: Str, now: Moment) {
+fn reload(edit filter: Filter, edit loaded: List<DirectiveId>, text: Str, now: Moment) {
   directives = verbosity.parse(text, now)  // If the text has a mistake, nothing changes.
-  standing = filter.rules().filter(rule => rule.directive.expires is none)  // These include limits.
-  for rule in standing { _ = filter.remove(rule.id) }
-  for directive in directives { _ = filter.add(directive) }
+  for id in loaded { _ = filter.remove(id) }
+  loaded = directives.map(directive => filter.add(directive))
 }
 
 const readme: [u8] = embed "../README.md"
@@ -23,9 +22,11 @@ test "README.md shows the function that's tested here" {
 const noon = Moment.from_seconds(1_799_236_800)  // On 2027-01-06.
 
 // What a program that reloads has to keep.
-data Program { filter: Filter = Filter.new(:info) }
+data Program { filter: Filter = Filter.new(:info), loaded: List<DirectiveId> = [] }
 
-fn Program.load(edit self, text: Str, now: Moment = noon) { reload(edit @filter, text, now) }
+fn Program.load(edit self, text: Str, now: Moment = noon) {
+  reload(edit @filter, edit @loaded, text, now)
+}
 
 // Adds a directive directly, as the program itself or an operator would.
 fn Program.add(edit self, text: Str, now: Moment = noon) -> DirectiveId {
