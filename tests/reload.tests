@@ -1,6 +1,6 @@
 // Checks README.md's way of reloading the standing directives.
 import tasks
-import verbosity { Context, DirectiveId, Filter, ParseError, Site, SiteId }
+import verbosity { Context, Decision, DirectiveId, Filter, ParseError, Site, SiteId }
 
 fn reload(edit filter: Filter, edit loaded: List<DirectiveId>, text: Str, now: Moment) {
   directives = verbosity.parse(text, now)  // If the text has a mistake, nothing changes.
@@ -102,6 +102,38 @@ test "a reload goes by what it loaded, and not by what a directive says" {
   own = program.add("http=debug")
   program.load("mail=debug")
   expect program.lines() == ["http=debug", "mail=debug"] and program.ids()[0] == own
+}
+
+// Returns the message of a reload that's refused.
+fn Program.refusal(edit self, text: Str, now: Moment = noon) -> Text? {
+  @load(text, now) catch error { return "{error}" }
+  none
+}
+
+test "a reload refuses a text that has an override, and names it" {
+  var program = Program {}
+  query = program.debug_site("db.query")
+  program.load("db=debug")
+  silence = program.add("db=warn for 1h", noon + 1m)
+  before = copy program.filter
+  refused: List<(Text, Text)> = [
+    ("info; db=debug until 2027-01-06T18:00:00Z", "db=debug until 2027-01-06T18:00:00.000Z"),
+    ("db=debug for 10m", "db=debug until 2027-01-06T12:15:00.000Z"),
+    ("db=debug until 2027-01-06T11:00:00Z", "db=debug until 2027-01-06T11:00:00.000Z"),
+    ("db=loud", "expected off, error"),
+  ]
+
+  for (text, named) in refused {
+    expect program.refusal(text, noon + 5m) is some(message) and message.contains(named)
+    expect program.filter.rules() == before.rules()
+    expect program.filter.sites_to_reconsider(before.revision).sites == []
+    expect program.filter.check(before.site(query), Context.new(), noon + 5m)
+      == Decision { is_enabled: false, directive: silence }
+  }
+
+  program.load("http=warn", noon + 5m)
+  expect program.lines() == ["db=warn until 2027-01-06T13:01:00.000Z", "http=warn"]
+  expect program.ids()[0] == silence
 }
 
 // So few lines that what's loaded is often the same as what was added directly.
