@@ -1,6 +1,6 @@
 // Checks README.md's way of reloading the standing directives.
 import tasks
-import verbosity { Context, Decision, DirectiveId, Filter, ParseError, Site, SiteId }
+import verbosity { Context, Decision, DirectiveId, Filter, ParseError, Rule, Site, SiteId }
 
 fn reload(edit filter: Filter, edit loaded: List<DirectiveId>, text: Str, now: Moment) {
   directives = verbosity.parse(text, now)  // If the text has a mistake, nothing changes.
@@ -137,37 +137,52 @@ test "a reload refuses a text that has an override, and names it" {
 }
 
 // So few lines that what's loaded is often the same as what was added directly.
-table Line | text: Str {
-  setting  | "db=debug"
-  scoped   | "off in health_check"
-  limit    | "limit db.keys=off"
+table Line | text: Str                                 | is_override: Bool {
+  setting  | "db=debug"                                | false
+  scoped   | "off in health_check"                     | false
+  limit    | "limit db.keys=off"                       | false
+  keywords | "for=debug in until"                      | false
+  mistake  | "db=loud"                                 | false
+  timed    | "db=debug for 10m"                        | true
+  running  | "trace in job until 2027-01-06T18:00:00Z" | true
+  expired  | "off until 2027-01-06T11:00:00Z"          | true
 }
 
 type Lines = List<Line> where it.size <= 4
 
 // A number picks one of the directives that the Filter has.
-type Action = reload(Lines) | add(Line) | add_override | remove(u8) | clean_up
+type Action = reload(Lines) | add(Line) | remove(u8) | clean_up
 
-test "a reload replaces what the last one loaded, and touches nothing else" (
-  actions: [Action; 24],
-) {
+test "a reload replaces just what the last one loaded, or changes nothing" (actions: [Action; 24]) {
   var program = Program {}, own = List<DirectiveId>()
   for action in actions {
     before = copy program.filter.rules()
     match action {
-      :add(line) => own.push(program.add(line.text))
-      :add_override => own.push(program.add("db=warn for 1h"))
+      :add(line) => if line != :mistake { own.push(program.add(line.text)) }
       :remove(pick) => if not before.is_empty() {
         expect program.filter.remove(before[Int(pick) % before.size].id)
       }
       :clean_up => _ = program.filter.remove_expired(noon + 1h)
-      :reload(lines) => {
-        program.load(lines.map(line => line.text).join("\n"))
-        kept = before.filter(rule => own.has(rule.id))
-        expect program.filter.rules().first_items(kept.size) == kept
-        expect program.lines()[kept.size..].join("\n") == lines.map(line => line.text).join("\n")
-      }
+      :reload(lines) => program.expect_reload(lines, before.filter(rule => own.has(rule.id)))
     }
+  }
+}
+
+// `own` is the Filter's rules that were added directly.
+fn Program.expect_reload(edit self, lines: [Line], own: [Rule]) {
+  before = copy @filter
+  texts: List<Text> = lines.map(line => line.text)
+  text = texts.join("\n")
+  if lines.has(:mistake) {
+    expect @load(text) fails ParseError { .. }
+    expect @filter.rules() == before.rules() and @filter.revision == before.revision
+  } else if lines.first_where(line => line.is_override) is some(first) {
+    named = "{verbosity.parse(first.text, noon)[0]}"
+    expect @refusal(text) is some(message) and message.contains(named)
+    expect @filter.rules() == before.rules() and @filter.revision == before.revision
+  } else {
+    @load(text)
+    expect @filter.rules().first_items(own.size) == own and @lines()[own.size..] == texts
   }
 }
 
