@@ -30,7 +30,8 @@ None.
 13. For each directive, a check's time grows no faster than the operations and the steps together.
 14. A renewed override keeps its id, and wins and loses against the same directives as before.
 15. Renewing never makes an override end sooner, and never changes another directive.
-16. A reload, as README.md shows it, never removes a directive that reloading didn't load.
+16. A reload, as README.md shows it, never removes a directive that reloading didn't load, and never
+    adds, extends or removes an override. A refused one changes nothing.
 
 ## Other rules
 - A limit forbids the events that it covers and that its level doesn't include. The full check names
@@ -57,6 +58,8 @@ None.
 - A site whose answer depends on an override is conditional, even while the override enables it.
 - A cache needn't survive its Filter being replaced or rolled back, and has to start again.
   Reloading on the same Filter keeps the caches and the running overrides.
+- A reload reports a mistake in its text ahead of any override. It names an override as that prints,
+  so one that was typed with `for` is named with `until`.
 - An operation's id only has a meaning in its own Context, and in copies that are made afterward.
   Another Context ignores it, unless it entered the very same operation at that point.
 - An override stops applying at the very moment of its expiry. One that has already expired can be

@@ -185,14 +185,23 @@ the ids that were `loaded` beside the Filter, starting with an empty list, and l
 this way too:
 
 ```stet
+data UnwantedOverride { override: Directive }
+
 fn reload(edit filter: Filter, edit loaded: List<DirectiveId>, text: Str, now: Moment) {
-  directives = verbosity.parse(text, now)  // If the text has a mistake, nothing changes.
+  // If the text has a mistake or an override, nothing changes.
+  directives = verbosity.parse(text, now)
+  if directives.first_where(directive => directive.expires is not none) is some(override) {
+    fail UnwantedOverride { override }
+  }
+
   for id in loaded { _ = filter.remove(id) }
   loaded = directives.map(directive => filter.add(directive))
 }
 ```
 - It removes what the last successful reload loaded, where that's still there, and adds the text's
   directives in order, as the newest. All else keeps its id and order.
+- It refuses a text that has an override, expired or not, and names the first. Otherwise each reload
+  would add it again, as the newest. Give overrides to `add` instead.
 - **A file that's cut short may load without error, and lose its own limits,** since even an empty
   text is valid. So replace the file by renaming a complete one over it, and `add` a limit directly
   if it must never lapse.

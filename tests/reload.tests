@@ -1,9 +1,18 @@
 // Checks README.md's way of reloading the standing directives.
 import tasks
-import verbosity { Context, Decision, DirectiveId, Filter, ParseError, Rule, Site, SiteId }
+import verbosity {
+  Context, Decision, Directive, DirectiveId, Filter, ParseError, Rule, Site, SiteId,
+}
+
+data UnwantedOverride { override: Directive }
 
 fn reload(edit filter: Filter, edit loaded: List<DirectiveId>, text: Str, now: Moment) {
-  directives = verbosity.parse(text, now)  // If the text has a mistake, nothing changes.
+  // If the text has a mistake or an override, nothing changes.
+  directives = verbosity.parse(text, now)
+  if directives.first_where(directive => directive.expires is not none) is some(override) {
+    fail UnwantedOverride { override }
+  }
+
   for id in loaded { _ = filter.remove(id) }
   loaded = directives.map(directive => filter.add(directive))
 }
@@ -12,7 +21,7 @@ const readme: [u8] = embed "../README.md"
 const this_file: [u8] = embed "reload.tests"
 
 fn reload_in(file: [u8]) -> Text? {
-  (try file.utf8_lossy().cut_text("\nfn reload(").1).cut_text("\n}\n").0
+  (try file.utf8_lossy().cut_text("\ndata UnwantedOverride ").1).cut_text("\n}\n").0
 }
 
 test "README.md shows the function that's tested here" {
