@@ -31,3 +31,25 @@ test "a name that looks like directives gives one override, for that name" {
   expect is_detailed(filter, name, noon + 9m) and not is_detailed(filter, name, noon + 10m)
   expect not is_detailed(filter, "x", noon + 9m) and filter.classification(http) == :never
 }
+
+const syntax: List<Text> = [
+  "x", ";", "\n", "\"", "\\", " ", "=", "trace", " and a=b", " then in a", "*",
+]
+
+test "any name gives one override, which matches just that name" (
+  picks: List<u8>,
+  rest: Text,
+  stranger: Text,
+) {
+  name = picks.first_items(6).map(pick => syntax[Int(pick) % syntax.size]).join("") + rest
+  var filter = Filter.new(:info)
+  id = debug_customer(edit filter, name, noon)
+  expect filter.rules().map(rule => rule.id) == [id]
+  customers: List<Text> = [name, stranger, "", "x", "{name}x", name.trim(), name.upper_ascii()]
+  for customer in customers {
+    expect is_detailed(filter, customer, noon + 9m) == (customer == name)
+    expect not is_detailed(filter, customer, noon + 10m)
+  }
+
+  expect not filter.check(query_debug, Context.new(), noon).is_enabled
+}
