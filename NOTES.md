@@ -32,6 +32,8 @@ None.
 15. Renewing never makes an override end sooner, and never changes another directive.
 16. A reload, as README.md shows it, never removes a directive that reloading didn't load, and never
     adds, extends or removes an override. A refused one changes nothing.
+17. A directive that's made from an outside value, as README.md shows, matches just that value,
+    whatever it contains.
 
 ## Other rules
 - A limit forbids the events that it covers and that its level doesn't include. The full check names

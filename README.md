@@ -52,6 +52,25 @@ down:
    steps that name an operation win, and then the longer component.
 3. Then the newer one wins. The older one stays, and applies again if the newer one goes.
 
+### Outside values
+**Never put an outside value, such as a customer's name, into directive text,** even between quotes.
+With the name `x;trace;off where a=b`, the text `db=debug where customer=NAME for 10m` is three
+directives, and one turns on trace everywhere, for good. Build a record instead:
+
+```stet
+fn debug_customer(edit filter: Filter, customer: Str, now: Moment) -> DirectiveId {
+  filter.add(Directive {
+    component: "db",
+    fields: [("customer", customer)],
+    level: :debug,
+    expires: now + 10m,
+  })
+}
+```
+This adds one override, which matches just that customer, whatever the name contains, and even if
+it's empty. That's only so of a field: an empty `operation` asks for no name, and a `component` is a
+prefix, so an empty one covers everything.
+
 ## Nested operations
 Write `and` between fields that are on *the same* operation, and `then` to go on to one that's
 *inside* it. If the customer is on the request and the table is on the query:
@@ -303,7 +322,7 @@ the claims of Stet's own libraries as given.
 
 ### What's only tested, or checked at run time
 - What directives, including limits and steps, parse to and print as is only tested. So are the
-  examples of reloading and of an event's fields.
+  examples of reloading, of an outside value and of an event's fields.
 - A limit with a step or an expiry, or an empty step among several, is caught where it's made, by
   the compiler or by a panic.
 - That a Context ignores another's id is only tested. It rests on a 64-bit hash of the name and

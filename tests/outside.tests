@@ -1,9 +1,24 @@
-// Checks the making of a directive from a value that came from outside the program.
-import verbosity { Context, DirectiveId, Filter, Site }
+// Checks README.md's way of making a directive from an outside value.
+import verbosity { Context, Directive, DirectiveId, Filter, Site }
 
 fn debug_customer(edit filter: Filter, customer: Str, now: Moment) -> DirectiveId {
-  directives = verbosity.parse("db=debug where customer={customer} for 10m", now)
-  directives.map(directive => filter.add(directive))[0]
+  filter.add(Directive {
+    component: "db",
+    fields: [("customer", customer)],
+    level: :debug,
+    expires: now + 10m,
+  })
+}
+
+const readme: [u8] = embed "../README.md"
+const this_file: [u8] = embed "outside.tests"
+
+fn example_in(file: [u8]) -> Text? {
+  (try file.utf8_lossy().cut_text("\nfn debug_customer(").1).cut_text("\n}\n").0
+}
+
+test "README.md shows the function that's tested here" {
+  expect example_in(readme) is some(shown) and example_in(this_file) == shown
 }
 
 const noon = Moment.from_seconds(1_799_236_800)  // On 2027-01-06.
