@@ -1,0 +1,106 @@
+// Checks what it costs to repeat overrides, and to clean them up.
+//
+// Each workload is timed against another, so the machine's speed doesn't matter.
+import verbosity {
+  Classification, Context, Decision, DirectiveId, Filter, ParseError, Revision, Site,
+}
+
+const noon = Moment.from_seconds(1_799_236_800)
+const site_count = 10_000
+const max_slowdown = 5
+
+fn add(edit filter: Filter, text: Str) -> List<DirectiveId> {
+  verbosity.parse(text, noon).map(directive => filter.add(directive))
+}
+
+// Returns a line for each number from 1 to `count`, with that number in place of each #.
+fn numbered(line: Str, count: Size) -> Text {
+  List.filled_by(count, index => line.replace("#", "{index + 1}")).join("\n")
+}
+
+// Returns a Filter with these directives, and debug sites under db.
+fn filter_of(text: Str) -> Filter {
+  var filter = Filter.new(:info)
+  _ = add(edit filter, text)
+  for index in 0..site_count {
+    _ = filter.register(Site { component: "db.part{index}", level: :debug })
+  }
+
+  filter
+}
+
+fn lists_every_site(filter: Filter, since: Revision, expected: Classification) -> Bool {
+  filter.sites_to_reconsider(since).sites.count(id => filter.classification(id) == expected)
+    == site_count
+}
+
+// A busy machine can slow one run, but a real slowdown shows in all five. `time` may give up at the
+// limit that it's given.
+fn keeps_pace(
+  what: Str,
+  time_baseline: fn() -> Duration fails ParseError,
+  time: fn(Duration) -> Duration fails ParseError,
+) -> Bool {
+  for _ in 0..5 {
+    baseline = time_baseline()
+    spent = time(baseline * max_slowdown)
+    if spent <= baseline * max_slowdown {
+      Console.print("{what}: {spent}, against {baseline}")
+      return true
+    }
+  }
+
+  Console.print("{what}: more than {max_slowdown} times slower")
+  false
+}
+
+fn time_adding(text: Str, limit: Duration) -> Duration {
+  var filter = filter_of("")
+  directives = verbosity.parse(text, noon)
+  start = Clock.monotonic()
+  for directive in directives {
+    _ = filter.add(directive)
+    if Clock.monotonic() - start > limit { break }
+  }
+
+  Clock.monotonic() - start
+}
+
+fn repeating_keeps_pace(line: Str, count: Size) -> Bool {
+  keeps_pace(
+    "adding {line} {count} times",
+    () => time_adding(numbered("debug in request where customer=c# for 10m", count), 1h),
+    limit => time_adding(numbered(line, count), limit),
+  )
+}
+
+fn check_that_repeats_stay() {
+  var filter = filter_of(""), context = Context.new()
+  _ = context.enter("request")
+  site = Site { component: "db.part0", level: :debug }
+  registered = filter.revision
+  ids = add(edit filter, numbered("debug in request for 10m", 1000))
+  if filter.rules().size != 1000 { panic("a repeat was lost") }
+  if not lists_every_site(filter, registered, :conditional) { panic("a site isn't conditional") }
+
+  for id in [ids[999], ids[998]] {
+    expected = Decision { is_enabled: true, directive: id }
+    if filter.check(site, context, noon + 5m) != expected { panic("the newest didn't decide") }
+    _ = filter.remove(ids[999])
+  }
+
+  seen = filter.revision
+  if filter.remove_expired(noon + 10m).size != 999 { panic("a repeat wasn't cleaned up") }
+  if not lists_every_site(filter, seen, :never) { panic("a site is still enabled") }
+}
+
+fn main() -> u8 {
+  var verdicts = List<Bool>()
+  for count in [1000, 2000] {
+    verdicts.push(repeating_keeps_pace("debug in request for 10m", count))
+    verdicts.push(repeating_keeps_pace("debug in request for #m", count))
+  }
+
+  check_that_repeats_stay()
+  if verdicts.has(false) { 1 } else { 0 }
+}
