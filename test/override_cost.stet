@@ -94,6 +94,44 @@ fn check_that_repeats_stay() {
   if not lists_every_site(filter, seen, :never) { panic("a site is still enabled") }
 }
 
+// In each of these, a repeat hides the ones before it.
+const repeats: List<Text> = [
+  "debug in request for 10m",
+  "db=debug in request for #m; db=off in request for #m",
+  "db=debug in request for #m; mq=debug in request for #h",
+  "db.part1=debug in request for #m; db.part2=debug in request for 10m",
+  "http=debug in request for 10m",
+]
+
+// All but the last are made to an override that covers every site, and has the repeats' steps.
+type Change = add | renew | remove | clean_up
+
+fn time_change(take filter: Filter, change: Change) -> Duration {
+  override = "trace in request for 1m"
+  id = add(edit filter, override)[0]
+  start = Clock.monotonic()
+  match change {
+    :add => _ = add(edit filter, override)
+    :renew => _ = filter.renew(id, noon, 1h)
+    :remove => _ = filter.remove(id)
+    :clean_up => _ = filter.remove_expired(noon + 1000h)
+  }
+
+  Clock.monotonic() - start
+}
+
+// There are far more sites than repeats, so going through the repeats once doesn't show.
+fn changes_keep_pace(line: Str) -> List<Bool> {
+  (once, often) = (filter_of(numbered(line, 1)), filter_of(numbered(line, 200)))
+  Change.all.map(
+    change => keeps_pace(
+      "{change} among repeats of {line}",
+      () => time_change(once, change),
+      _ => time_change(often, change),
+    )
+  )
+}
+
 fn main() -> u8 {
   var verdicts = List<Bool>()
   for count in [1000, 2000] {
@@ -101,6 +139,7 @@ fn main() -> u8 {
     verdicts.push(repeating_keeps_pace("debug in request for #m", count))
   }
 
+  for line in repeats { verdicts.append(changes_keep_pace(line)) }
   check_that_repeats_stay()
   if verdicts.has(false) { 1 } else { 0 }
 }
