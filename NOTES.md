@@ -17,7 +17,8 @@ None.
    it. A limit only applies to the events that it forbids, and then outranks all but other limits.
 6. A site is only conditional if its answer really can vary, and is only listed if its
    classification changed.
-7. Directives that newer ones hide slow a change down no more than any others do.
+7. Directives that newer ones hide slow a change down no more than any others do, and hidden repeats
+   of an override add nothing to what it costs for each site.
 8. Directives with other steps add nothing to what a change costs for each site.
 9. While a limit stands, no event that it forbids is enabled, in any context, at any time, whatever
    else is added, renewed or removed.

@@ -37,13 +37,12 @@ pub fn Policy.retally(self, site: Site, before: Tally, change: Change) -> Tally 
 
   claim @has_tally(site, result)
 
-  proof other_components_are_ignored(change, site)
-  if not change.rules.any(rule => rule.directive.covers(site.component)) { return before }
   var tally = before
   if not change.limits.is_empty() { tally.forbidding += change.forbidding_gain(site) }
 
   // After most groups have gone, it's quicker to count the rest.
-  if change.edits.size > @lineup.groups.size {
+  if change.edits.size > @lineup.groups.size
+      and change.edits.any(one => prefix_covers(one.component, site.component)) {
     return Tally { ..@lineup.tally(site), forbidding: tally.forbidding }
   }
 
@@ -51,6 +50,7 @@ pub fn Policy.retally(self, site: Site, before: Tally, change: Change) -> Tally 
     invariant tally.enabling == before.enabling + gain(change.edits[..at], site, true)
     invariant tally.disabling == before.disabling + gain(change.edits[..at], site, false)
 
+    if not prefix_covers(one.component, site.component) { continue }
     tally = tally.plus(one.after.tally(site)).minus(one.before.tally(site))
   }
 

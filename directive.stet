@@ -43,9 +43,13 @@ pub fn Directive.covers(self, component: Str) -> Bool {
         or component[@component.size] is '.' | '/' | ':'
         or @component[@component.size - 1] is '.' | '/' | ':'))
 
-  end = @component.size
+  prefix_covers(@component, component)
+}
+
+pub fn prefix_covers(prefix: Str, component: Str) -> Bool {
+  end = prefix.size
   if end == 0 { return true }
-  if not component.starts_with(@component) { return false }
+  if not component.starts_with(prefix) { return false }
   end == component.size or is_separator(component[end]) or is_separator(component[end - 1])
 }
 

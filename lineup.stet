@@ -21,8 +21,9 @@ type Lineup { groups: List<Group> }
     every earlier in 0..later { group.is_apart_from(@groups[earlier]) }
   }
 
-// The part of a group that is near some rules, before and after they were added or removed.
-pub type Edit { before: Group, after: Group }
+// What a group had for the sites under a component, before and after its rules for that very
+// component were changed.
+pub type Edit { component: Text, before: Group, after: Group }
 
 fn Lineup.add(edit self, take rule: Rule) -> Edit {
   proved require every other: Rule {
@@ -31,9 +32,6 @@ fn Lineup.add(edit self, take rule: Rule) -> Edit {
 
   claim every other: Rule { @has(other) == ((old self).has(other) or other == old rule) }
   claim @follows(old self, [result])
-  claim every other: Rule {
-    if result.moves(other) { other == old rule }
-  }
 
   at = @groups.find_where(group => group.has_scope_of(rule)) else @groups.size
   if at == @groups.size { @groups.push(Group { rules: [] }) }
@@ -53,11 +51,6 @@ fn Lineup.remove_where(edit self, is_removed: pure fn(Rule) -> Bool) -> List<Edi
   }
 
   claim @follows(old self, result)
-  claim every one in result {
-    every rule: Rule {
-      if one.moves(rule) { (old self).has(rule) and is_removed(rule) }
-    }
-  }
 
   var edits = List<Edit>()
   for at in 0..@groups.size {
@@ -69,14 +62,7 @@ fn Lineup.remove_where(edit self, is_removed: pure fn(Rule) -> Bool) -> List<Edi
       }
     }
 
-    invariant every one in edits {
-      every rule: Rule {
-        if one.moves(rule) { (old self).has(rule) and is_removed(rule) }
-      }
-    }
-
-    if not @groups[at].rules.any(rule => is_removed(rule)) { continue }
-    edits.push(@groups[at].remove_where(is_removed))
+    @groups[at].remove_where(is_removed, edit edits)
   }
 
   @groups.retain(group => not group.rules.is_empty())
@@ -90,13 +76,6 @@ fn Lineup.replace(edit self, rule: Rule) -> List<Edit> {
   }
 
   claim @follows(old self, result)
-  claim every one in result {
-    every other: Rule {
-      if one.moves(other) {
-        other == rule or ((old self).has(other) and other.id == rule.id)
-      }
-    }
-  }
 
   var edits = @remove_where(other => other.id == rule.id)
   edits.push(@add(rule))
@@ -123,44 +102,68 @@ fn Group.add(edit self, take rule: Rule) -> Edit {
 
   claim result.leads(old self, self)
 
-  added: List<Rule> = [rule]
-  before = @near(added)
+  component = copy rule.directive.component
+  before = @near(component)
   at = @rules.find_where(other => rule.outranks(other)) else @rules.size
   @rules.insert(at, rule)
-  proof near_rules_are_enough(old self, self, added)
-  Edit { before, after: @near(added) }
+  proof other_components_are_ignored(old self, self, component)
+  Edit { component, before, after: @near(component) }
 }
 
-fn Group.remove_where(edit self, is_removed: pure fn(Rule) -> Bool) -> Edit {
+// Makes one edit for each component that loses rules, however many it loses.
+fn Group.remove_where(edit self, is_removed: pure fn(Rule) -> Bool, edit edits: List<Edit>) {
   claim every rule: Rule {
     @rules.has(rule) == ((old @rules).has(rule) and not is_removed(rule))
   }
 
-  claim result.leads(old self, self)
-
-  removed = @rules.filter(rule => is_removed(rule))
-  before = @near(removed)
-  @rules.retain(rule => not is_removed(rule))
-  proof near_rules_are_enough(old self, self, removed)
-  Edit { before, after: @near(removed) }
-}
-
-// Leaves out the rules that can't cover a site together with one of `changed`, so that a change to
-// one component doesn't copy the rules of all the others.
-fn Group.near(self, changed: [Rule]) -> Group {
-  claim every rule: Rule {
-    result.rules.has(rule) == (@rules.has(rule) and is_near(rule, changed))
+  claim every site: Site {
+    every is_enabled: Bool {
+      gain(edits, site, is_enabled)
+        == gain(old edits, site, is_enabled) + rise(old self, self, site, is_enabled)
+    }
   }
 
-  Group { rules: @rules.filter(rule => is_near(rule, changed)) }
+  while @rules.first_where(rule => is_removed(rule)) is some(first) {
+    decreases @rules.size
+
+    component = copy first.directive.component
+    edits.push(@remove_for(component, is_removed))
+  }
 }
 
-fn is_near(rule: Rule, changed: [Rule]) -> Bool {
-  own = rule.directive.component
-  changed.any(
-    other => own.starts_with(other.directive.component)
-      or other.directive.component.starts_with(own)
+fn Group.remove_for(edit self, take component: Text, is_removed: pure fn(Rule) -> Bool) -> Edit {
+  claim @rules == (old @rules).filter(
+    rule => not (is_removed(rule) and rule.directive.component == old component)
   )
+
+  claim result.leads(old self, self)
+
+  before = @near(component)
+  @rules.retain(rule => not (is_removed(rule) and rule.directive.component == component))
+  proof other_components_are_ignored(old self, self, component)
+  Edit { component, before, after: @near(component) }
+}
+
+// Leaves out the rules that can't decide for any site under a component, so that a change doesn't
+// go through them for each site. Those are the rules of unrelated components, and those that a
+// stronger one for the same component lasts as long as, such as an override that's been repeated.
+fn Group.near(self, component: Str) -> Group {
+  claim every site: Site {
+    every is_enabled: Bool {
+      if prefix_covers(component, site.component) { rise(self, result, site, is_enabled) == 0 }
+    }
+  }
+
+  var near = Group { rules: [] }, hidden_until = Map<Str, Moment>()
+  for rule in @rules {
+    own = rule.directive.component[..]
+    if not own.starts_with(component) and not component.starts_with(own) { continue }
+    if hidden_until.get(own) is some(end) and end_of(rule) <= end { continue }
+    hidden_until[own] = end_of(rule)
+    near.rules.push(rule)
+  }
+
+  near
 }
 
 // Counts 1 for each answer that's given by a rule that isn't hidden from the site.
@@ -224,7 +227,15 @@ spec fn Lineup.follows(self, before: Lineup, edits: [Edit]) -> Bool {
 }
 
 spec fn gain(edits: [Edit], site: Site, is_enabled: Bool) -> Int {
-  edits.sum(one => rise(one.before, one.after, site, is_enabled))
+  edits.sum(one => one.gain(site, is_enabled))
+}
+
+spec fn Edit.gain(self, site: Site, is_enabled: Bool) -> Int {
+  if prefix_covers(@component, site.component) {
+    rise(@before, @after, site, is_enabled)
+  } else {
+    0
+  }
 }
 
 spec fn rise(from: Group, to: Group, site: Site, is_enabled: Bool) -> Int {
@@ -233,17 +244,10 @@ spec fn rise(from: Group, to: Group, site: Site, is_enabled: Bool) -> Int {
 
 // Whether the edit does to every site's tally just what going from one group to the other does.
 spec fn Edit.leads(self, from: Group, to: Group) -> Bool {
-  (every rule: Rule {
-    if @moves(rule) { from.rules.has(rule) != to.rules.has(rule) }
-  })
-    and every site: Site {
-      every is_enabled: Bool {
-        rise(@before, @after, site, is_enabled) == rise(from, to, site, is_enabled)
-      }
-    }
+  every site: Site {
+    every is_enabled: Bool { @gain(site, is_enabled) == rise(from, to, site, is_enabled) }
+  }
 }
-
-spec fn Edit.moves(self, rule: Rule) -> Bool { @before.rules.has(rule) != @after.rules.has(rule) }
 
 spec fn Group.is_apart_from(self, other: Group) -> Bool {
   every a in @rules {

@@ -4,8 +4,8 @@ part classifying, lineup, proofs/edits, proofs/exposed
 
 import ./context { Context, Field, Operation }
 import ./directive {
-  Directive, Step, frames_of, rivals_ask_for_less, same_scope, same_steps, same_steps_fit_alike,
-  steps_fit_their_mirror, steps_of, total_fields, total_names,
+  Directive, Step, frames_of, prefix_covers, rivals_ask_for_less, same_scope, same_steps,
+  same_steps_fit_alike, steps_fit_their_mirror, steps_of, total_fields, total_names,
 }
 import ./level { Level, Verbosity }
 
@@ -67,12 +67,6 @@ pub type Change {
   pub readonly limits: List<Rule> = [],
   is_removal: Bool = false,
 }
-  claim every limit in @limits { @rules.has(limit) }
-  claim every one in @edits {
-    every rule: Rule {
-      if one.moves(rule) { @rules.has(rule) }
-    }
-  }
 
 pub fn Policy.add(edit self, take directive: Directive) -> Change {
   claim result.rules == [Rule { id: DirectiveId(old @next_id), directive: old directive }]

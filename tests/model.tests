@@ -236,6 +236,15 @@ test "the package agrees with the model as limits come and go" (
 
 data Rival { component: Component, is_scoped: Bool, is_detailed: Bool }
 
+fn setting_of(rival: Rival, expires: Second) -> Setting {
+  Setting {
+    component: rival.component,
+    scope: Scope { name: if rival.is_scoped { :request } else { :unnamed }, pairs: [] },
+    verbosity: if rival.is_detailed { :debug } else { :info },
+    expires,
+  }
+}
+
 // Random steps seldom renew an override that hides another or is hidden, so these share two scopes.
 test "the package agrees with the model as rival overrides are renewed" (
   rivals: [Rival; 4],
@@ -243,12 +252,7 @@ test "the package agrees with the model as rival overrides are renewed" (
   cleaned_at: Second,
 ) {
   var world = World {}, context = Context.new()
-  settings = rivals.map(rival => Setting {
-    component: rival.component,
-    scope: Scope { name: if rival.is_scoped { :request } else { :unnamed }, pairs: [] },
-    verbosity: if rival.is_detailed { :debug } else { :info },
-    expires: 1,
-  })
+  settings = rivals.map(rival => setting_of(rival, 1))
 
   // Each is tried again at the start, when every override is still running.
   tries: List<Renewal> = renewals.flat_map(renewal => [renewal, Renewal { ..renewal, now: 0 }])
@@ -256,6 +260,26 @@ test "the package agrees with the model as rival overrides are renewed" (
     + settings.map(setting => Step.add(setting))
     + tries.map(renewal => Step.renew(renewal))
     + [:remove_expired(cleaned_at)]
+  for step in steps {
+    world.take_step(edit context, :catch_up(:first))
+    world.take_step(edit context, step)
+    world.expect_agreement(context)
+  }
+}
+
+data Repeat { rival: Rival, expires: Second }
+
+// With so few kinds of override, most are repeats, which end sooner or later than the ones before.
+test "the package agrees with the model as repeats are removed and cleaned up" (
+  repeats: [Repeat; 10],
+  picks: [Pick; 3],
+) {
+  var world = World {}, context = Context.new()
+  settings = repeats.map(repeat => setting_of(repeat.rival, repeat.expires))
+  steps = Component.all.map(component => Step.register(Place { component, level: :debug }))
+    + settings.map(setting => Step.add(setting))
+    + picks.map(pick => Step.remove(pick))
+    + [:remove_expired(1), :remove_expired(2), :remove_expired(3)]
   for step in steps {
     world.take_step(edit context, :catch_up(:first))
     world.take_step(edit context, step)
