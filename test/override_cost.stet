@@ -132,6 +132,32 @@ fn changes_keep_pace(line: Str) -> List<Bool> {
   )
 }
 
+fn time_cleaning_up(take filter: Filter, expected_count: Size) -> Duration {
+  seen = filter.revision
+  start = Clock.monotonic()
+  removed = filter.remove_expired(noon + 10m)
+  spent = Clock.monotonic() - start
+  if removed.size != expected_count { panic("it cleaned up {removed.size} overrides") }
+  if not lists_every_site(filter, seen, :never) { panic("a site is still enabled") }
+  spent
+}
+
+fn time_removing(take filter: Filter, ids: [DirectiveId]) -> Duration {
+  start = Clock.monotonic()
+  for id in ids { _ = filter.remove(id) }
+  Clock.monotonic() - start
+}
+
+fn cleaning_up_keeps_pace(what: Str, others: Str, overrides: Str) -> Bool {
+  var filter = filter_of(others)
+  ids = add(edit filter, overrides)
+  keeps_pace(
+    "cleaning up {what}",
+    () => time_removing(filter, ids),
+    _ => time_cleaning_up(filter, ids.size),
+  )
+}
+
 fn main() -> u8 {
   var verdicts = List<Bool>()
   for count in [1000, 2000] {
@@ -141,5 +167,11 @@ fn main() -> u8 {
 
   for line in repeats { verdicts.append(changes_keep_pace(line)) }
   check_that_repeats_stay()
+
+  routes = numbered("http.route#=warn", 2000)
+  two = "db=debug where customer=acme for 10m; db=debug where customer=bolt for 10m"
+  three = "{two}; db=debug where customer=cask for 10m"
+  verdicts.push(cleaning_up_keeps_pace("two customers", routes, two))
+  verdicts.push(cleaning_up_keeps_pace("three customers", "{routes}; off in health_check", three))
   if verdicts.has(false) { 1 } else { 0 }
 }
