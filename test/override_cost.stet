@@ -158,6 +158,47 @@ fn cleaning_up_keeps_pace(what: Str, others: Str, overrides: Str) -> Bool {
   )
 }
 
+// None of these has the steps of a customer's override, or has expired when those are cleaned up.
+const crowds: List<Text> = [
+  "http.route#=warn",
+  "http.route#=warn for 1h",
+  "db.part#=warn",
+  "db=warn in job#",
+  "db=warn where customer=other# for 1h",
+  "db=warn for #h",
+  "limit http.route#=warn",
+]
+
+// Each of these is added for one customer, for a few and for many.
+const customers: List<Text> = [
+  "db=debug where customer=c# for 10m",
+  "db=debug where customer=c# for 10m; db.part1=trace where customer=c# for 10m",
+]
+
+// Cleaning up is timed against removing by id, and against itself in a Filter with nothing else.
+fn cleaning_up_ignores(crowd: Str) -> List<Bool> {
+  others = numbered(crowd, 1000)
+  var verdicts = List<Bool>()
+  for line in customers {
+    for count in [1, 3, 100] {
+      what = "{count} of {line} beside {crowd}"
+      overrides = numbered(line, count)
+      (alone, crowded) = (filter_of(overrides), filter_of("{others}\n{overrides}"))
+      size = alone.rules().size
+      verdicts.push(cleaning_up_keeps_pace(what, others, overrides))
+      verdicts.push(
+        keeps_pace(
+          "cleaning up {what}, against alone",
+          () => time_cleaning_up(alone, size),
+          _ => time_cleaning_up(crowded, size),
+        )
+      )
+    }
+  }
+
+  verdicts
+}
+
 fn main() -> u8 {
   var verdicts = List<Bool>()
   for count in [1000, 2000] {
@@ -173,5 +214,16 @@ fn main() -> u8 {
   three = "{two}; db=debug where customer=cask for 10m"
   verdicts.push(cleaning_up_keeps_pace("two customers", routes, two))
   verdicts.push(cleaning_up_keeps_pace("three customers", "{routes}; off in health_check", three))
+  for crowd in crowds { verdicts.append(cleaning_up_ignores(crowd)) }
+
+  // These routes have the overrides' steps, but cover no site.
+  verdicts.push(
+    cleaning_up_keeps_pace(
+      "db and http",
+      numbered("http.route#=warn in request for 1h", 2000),
+      "db=debug in request for 10m; http=debug in request for 10m",
+    )
+  )
+
   if verdicts.has(false) { 1 } else { 0 }
 }
