@@ -19,7 +19,8 @@ None.
    classification changed.
 7. Directives that newer ones hide slow a change down no more than any others do, and hidden repeats
    of an override add nothing to what it costs for each site.
-8. Directives with other steps add nothing to what a change costs for each site.
+8. Directives with other steps add nothing to what a change costs for each site. Cleaning up takes
+   at most five times as long as removing the same overrides by id.
 9. While a limit stands, no event that it forbids is enabled, in any context, at any time, whatever
    else is added, renewed or removed.
 10. For an event that a limit doesn't forbid, the answer and the deciding directive are what they

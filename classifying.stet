@@ -31,29 +31,16 @@ fn Lineup.tally(self, site: Site) -> Tally {
   tally
 }
 
-// Returns a site's tally, given the one that it had before the latest change.
-pub fn Policy.retally(self, site: Site, before: Tally, change: Change) -> Tally {
-  proved require @had_tally(site, before, change)
+pub fn Change.is_empty(self) -> Bool { @shifts.by_component.is_empty() and @limits.is_empty() }
 
-  claim @has_tally(site, result)
-
-  var tally = before
-  if not change.limits.is_empty() { tally.forbidding += change.forbidding_gain(site) }
-
-  // After most groups have gone, it's quicker to count the rest.
-  if change.edits.size > @lineup.groups.size
-      and change.edits.any(one => prefix_covers(one.component, site.component)) {
-    return Tally { ..@lineup.tally(site), forbidding: tally.forbidding }
+// Returns a site's tally, given the one that it had before this change.
+pub fn Change.retally(self, site: Site, before: Tally) -> Tally {
+  claim every policy: Policy {
+    if policy.had_tally(site, before, self) { policy.has_tally(site, result) }
   }
 
-  for at, one in change.edits {
-    invariant tally.enabling == before.enabling + gain(change.edits[..at], site, true)
-    invariant tally.disabling == before.disabling + gain(change.edits[..at], site, false)
-
-    if not prefix_covers(one.component, site.component) { continue }
-    tally = tally.plus(one.after.tally(site)).minus(one.before.tally(site))
-  }
-
+  var tally = @shifts.apply(site, before)
+  if not @limits.is_empty() { tally.forbidding += @forbidding_gain(site) }
   tally
 }
 
@@ -91,8 +78,8 @@ pub spec fn Policy.has_tally(self, site: Site, tally: Tally) -> Bool {
 
 // Whether the change leads from this tally to the site's present one.
 pub spec fn Policy.had_tally(self, site: Site, tally: Tally, change: Change) -> Bool {
-  tally.enabling + gain(change.edits, site, true) == @lineup.count(site, true)
-    and tally.disabling + gain(change.edits, site, false) == @lineup.count(site, false)
+  tally.enabling + change.shifts.gain(site, true) == @lineup.count(site, true)
+    and tally.disabling + change.shifts.gain(site, false) == @lineup.count(site, false)
     and tally.forbidding + change.forbidding_gain(site) == count_forbidding(@limits, site)
 }
 

@@ -47,10 +47,17 @@ pub fn Directive.covers(self, component: Str) -> Bool {
 }
 
 pub fn prefix_covers(prefix: Str, component: Str) -> Bool {
-  end = prefix.size
-  if end == 0 { return true }
-  if not component.starts_with(prefix) { return false }
-  end == component.size or is_separator(component[end]) or is_separator(component[end - 1])
+  prefix.is_empty() or (component.starts_with(prefix) and is_between_parts(component, prefix.size))
+}
+
+// Whether a prefix that covers the component can end here.
+pub fn is_between_parts(component: Str, end: Size) -> Bool {
+  require end <= component.size
+
+  end == 0
+    or end == component.size
+    or is_separator(component[end])
+    or is_separator(component[end - 1])
 }
 
 fn is_separator(byte: u8) -> Bool { byte is '.' | '/' | ':' }

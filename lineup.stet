@@ -21,40 +21,34 @@ type Lineup { groups: List<Group> }
     every earlier in 0..later { group.is_apart_from(@groups[earlier]) }
   }
 
-// What a group had for the sites under a component, before and after its rules for that very
-// component were changed.
-pub type Edit { component: Text, before: Group, after: Group }
-
-fn Lineup.add(edit self, take rule: Rule) -> Edit {
+fn Lineup.add(edit self, take rule: Rule, edit shifts: Shifts) {
   proved require every other: Rule {
     if @has(other) { other.id != rule.id }
   }
 
   claim every other: Rule { @has(other) == ((old self).has(other) or other == old rule) }
-  claim @follows(old self, [result])
+  claim @follows(old self, old shifts, shifts)
 
   at = @groups.find_where(group => group.has_scope_of(rule)) else @groups.size
   if at == @groups.size { @groups.push(Group { rules: [] }) }
-  added = @groups[at].add(rule)
+  @groups[at].add(rule, edit shifts)
 
   // No other group has this scope. Without this the search is long.
   prove every index, group in @groups {
     index == at or (group.is_apart_from(@groups[at]) and @groups[at].is_apart_from(group))
   }
-
-  added
 }
 
-fn Lineup.remove_where(edit self, is_removed: pure fn(Rule) -> Bool) -> List<Edit> {
+fn Lineup.remove_where(edit self, is_removed: pure fn(Rule) -> Bool) -> Shifts {
   claim every rule: Rule {
     @has(rule) == ((old self).has(rule) and not is_removed(rule))
   }
 
-  claim @follows(old self, result)
+  claim @follows(old self, Shifts {}, result)
 
-  var edits = List<Edit>()
+  var shifts = Shifts {}
   for at in 0..@groups.size {
-    invariant @groups.size == old @groups.size and @follows(old self, edits)
+    invariant @groups.size == old @groups.size and @follows(old self, Shifts {}, shifts)
     invariant every index, group in @groups {
       every rule: Rule {
         group.rules.has(rule)
@@ -62,24 +56,24 @@ fn Lineup.remove_where(edit self, is_removed: pure fn(Rule) -> Bool) -> List<Edi
       }
     }
 
-    @groups[at].remove_where(is_removed, edit edits)
+    @groups[at].remove_where(is_removed, edit shifts)
   }
 
   @groups.retain(group => not group.rules.is_empty())
-  edits
+  shifts
 }
 
 // Puts a rule in place of the one with its id.
-fn Lineup.replace(edit self, rule: Rule) -> List<Edit> {
+fn Lineup.replace(edit self, rule: Rule) -> Shifts {
   claim every other: Rule {
     @has(other) == (other == rule or ((old self).has(other) and other.id != rule.id))
   }
 
-  claim @follows(old self, result)
+  claim @follows(old self, Shifts {}, result)
 
-  var edits = @remove_where(other => other.id == rule.id)
-  edits.push(@add(rule))
-  edits
+  var shifts = @remove_where(other => other.id == rule.id)
+  @add(rule, edit shifts)
+  shifts
 }
 
 fn Group.has_scope_of(self, rule: Rule) -> Bool {
@@ -91,7 +85,7 @@ fn Group.has_scope_of(self, rule: Rule) -> Bool {
   @rules.first() is some(first) and first.directive.has_same_scope(rule.directive)
 }
 
-fn Group.add(edit self, take rule: Rule) -> Edit {
+fn Group.add(edit self, take rule: Rule, edit shifts: Shifts) {
   proved require every other in @rules {
     other.id != rule.id and same_scope(other.directive, rule.directive)
   }
@@ -100,48 +94,47 @@ fn Group.add(edit self, take rule: Rule) -> Edit {
     @rules.has(other) == ((old @rules).has(other) or other == old rule)
   }
 
-  claim result.leads(old self, self)
+  claim @follows(old self, old shifts, shifts)
 
   component = copy rule.directive.component
   before = @near(component)
   at = @rules.find_where(other => rule.outranks(other)) else @rules.size
   @rules.insert(at, rule)
   proof other_components_are_ignored(old self, self, component)
-  Edit { component, before, after: @near(component) }
+  shifts.add(component, Edit { before, after: @near(component) })
 }
 
 // Makes one edit for each component that loses rules, however many it loses.
-fn Group.remove_where(edit self, is_removed: pure fn(Rule) -> Bool, edit edits: List<Edit>) {
+fn Group.remove_where(edit self, is_removed: pure fn(Rule) -> Bool, edit shifts: Shifts) {
   claim every rule: Rule {
     @rules.has(rule) == ((old @rules).has(rule) and not is_removed(rule))
   }
 
-  claim every site: Site {
-    every is_enabled: Bool {
-      gain(edits, site, is_enabled)
-        == gain(old edits, site, is_enabled) + rise(old self, self, site, is_enabled)
-    }
-  }
+  claim @follows(old self, old shifts, shifts)
 
   while @rules.first_where(rule => is_removed(rule)) is some(first) {
     decreases @rules.size
 
     component = copy first.directive.component
-    edits.push(@remove_for(component, is_removed))
+    @remove_for(component, is_removed, edit shifts)
   }
 }
 
-fn Group.remove_for(edit self, take component: Text, is_removed: pure fn(Rule) -> Bool) -> Edit {
-  claim @rules == (old @rules).filter(
-    rule => not (is_removed(rule) and rule.directive.component == old component)
-  )
+fn Group.remove_for(
+  edit self,
+  component: Str,
+  is_removed: pure fn(Rule) -> Bool,
+  edit shifts: Shifts,
+) {
+  claim @rules
+    == (old @rules).filter(rule => not (is_removed(rule) and rule.directive.component == component))
 
-  claim result.leads(old self, self)
+  claim @follows(old self, old shifts, shifts)
 
   before = @near(component)
   @rules.retain(rule => not (is_removed(rule) and rule.directive.component == component))
   proof other_components_are_ignored(old self, self, component)
-  Edit { component, before, after: @near(component) }
+  shifts.add(component, Edit { before, after: @near(component) })
 }
 
 // Leaves out the rules that can't decide for any site under a component, so that a change doesn't
@@ -157,13 +150,18 @@ fn Group.near(self, component: Str) -> Group {
   var near = Group { rules: [] }, hidden_until = Map<Str, Moment>()
   for rule in @rules {
     own = rule.directive.component[..]
-    if not own.starts_with(component) and not component.starts_with(own) { continue }
+    if not are_related(own, component) { continue }
     if hidden_until.get(own) is some(end) and end_of(rule) <= end { continue }
     hidden_until[own] = end_of(rule)
     near.rules.push(rule)
   }
 
   near
+}
+
+// Only two such prefixes can cover the same site.
+fn are_related(a: Str, b: Str) -> Bool {
+  if a.size < b.size { b.starts_with(a) } else { a.starts_with(b) }
 }
 
 // Counts 1 for each answer that's given by a rule that isn't hidden from the site.
@@ -217,36 +215,28 @@ spec fn Lineup.count(self, site: Site, is_enabled: Bool) -> Int {
   @groups.count(group => group.has_exposed(site, is_enabled))
 }
 
-// Whether the edits account for all that has changed in each site's tally.
-spec fn Lineup.follows(self, before: Lineup, edits: [Edit]) -> Bool {
+// Whether what was added to the shifts accounts for all that has changed in each site's tally.
+spec fn Lineup.follows(self, before: Lineup, from: Shifts, to: Shifts) -> Bool {
   every site: Site {
     every is_enabled: Bool {
-      @count(site, is_enabled) == before.count(site, is_enabled) + gain(edits, site, is_enabled)
+      @count(site, is_enabled) - before.count(site, is_enabled)
+        == to.gain(site, is_enabled) - from.gain(site, is_enabled)
     }
   }
 }
 
-spec fn gain(edits: [Edit], site: Site, is_enabled: Bool) -> Int {
-  edits.sum(one => one.gain(site, is_enabled))
-}
-
-spec fn Edit.gain(self, site: Site, is_enabled: Bool) -> Int {
-  if prefix_covers(@component, site.component) {
-    rise(@before, @after, site, is_enabled)
-  } else {
-    0
+// The same, for one group's part in each tally.
+spec fn Group.follows(self, before: Group, from: Shifts, to: Shifts) -> Bool {
+  every site: Site {
+    every is_enabled: Bool {
+      rise(before, self, site, is_enabled)
+        == to.gain(site, is_enabled) - from.gain(site, is_enabled)
+    }
   }
 }
 
 spec fn rise(from: Group, to: Group, site: Site, is_enabled: Bool) -> Int {
   Int(to.has_exposed(site, is_enabled)) - Int(from.has_exposed(site, is_enabled))
-}
-
-// Whether the edit does to every site's tally just what going from one group to the other does.
-spec fn Edit.leads(self, from: Group, to: Group) -> Bool {
-  every site: Site {
-    every is_enabled: Bool { @gain(site, is_enabled) == rise(from, to, site, is_enabled) }
-  }
 }
 
 spec fn Group.is_apart_from(self, other: Group) -> Bool {

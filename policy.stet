@@ -1,11 +1,11 @@
 // A set of directives, and what they decide together. Nothing here is cached.
 
-part classifying, lineup, proofs/edits, proofs/exposed
+part classifying, lineup, shifts, proofs/edits, proofs/exposed
 
 import ./context { Context, Field, Operation }
 import ./directive {
-  Directive, Step, frames_of, prefix_covers, rivals_ask_for_less, same_scope, same_steps,
-  same_steps_fit_alike, steps_fit_their_mirror, steps_of, total_fields, total_names,
+  Directive, Step, frames_of, is_between_parts, prefix_covers, rivals_ask_for_less, same_scope,
+  same_steps, same_steps_fit_alike, steps_fit_their_mirror, steps_of, total_fields, total_names,
 }
 import ./level { Level, Verbosity }
 
@@ -63,8 +63,8 @@ fn default_rule(level: Verbosity) -> Rule {
 // A rule whose expiry was changed is here twice, as it was and as it is.
 pub type Change {
   pub readonly rules: List<Rule>,
-  pub readonly edits: List<Edit> = [],
-  pub readonly limits: List<Rule> = [],
+  shifts: Shifts = Shifts {},
+  limits: List<Rule> = [],
   is_removal: Bool = false,
 }
 
@@ -82,7 +82,9 @@ pub fn Policy.add(edit self, take directive: Directive) -> Change {
     @limits.push(rule)
     Change { rules: [rule], limits: [rule] }
   } else {
-    Change { rules: [rule], edits: [@lineup.add(rule)] }
+    var shifts = Shifts {}
+    @lineup.add(rule, edit shifts)
+    Change { rules: [rule], shifts }
   }
 }
 
@@ -97,8 +99,8 @@ pub fn Policy.remove_where(edit self, is_removed: pure fn(Rule) -> Bool) -> Chan
   @rules.retain(rule => not is_removed(rule))
   removed_limits = @limits.filter(rule => is_removed(rule))
   @limits.retain(rule => not is_removed(rule))
-  edits = @lineup.remove_where(rule => rule.id != default_id and is_removed(rule))
-  Change { rules: removed, edits, limits: removed_limits, is_removal: true }
+  shifts = @lineup.remove_where(rule => rule.id != default_id and is_removed(rule))
+  Change { rules: removed, shifts, limits: removed_limits, is_removal: true }
 }
 
 // Gives an override another expiry. It keeps its id and its place, and so its rank.
@@ -115,7 +117,7 @@ pub fn Policy.set_expiry(edit self, at: Size, expiry: Moment) -> Change {
   before = copy @rules[at]
   after = before.ending_at(expiry)
   @rules[at] = after
-  Change { rules: [before, after], edits: @lineup.replace(after) }
+  Change { rules: [before, after], shifts: @lineup.replace(after) }
 }
 
 fn Rule.ending_at(self, expiry: Moment) -> Rule {

@@ -290,10 +290,10 @@ fn reclassify(edit entries: List<Entry>, edit revision: Revision, policy: Policy
       }
   }
 
-  if change.edits.is_empty() and change.limits.is_empty() { return }
+  if change.is_empty() { return }
   revision.number += 1
   for edit entry in entries {
-    entry.tally = policy.retally(entry.site, entry.tally, change)
+    entry.tally = change.retally(entry.site, entry.tally)
     classification = entry.tally.classification()
     if classification == entry.classification { continue }
     entry.classification = classification

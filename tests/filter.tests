@@ -129,3 +129,43 @@ test "a level can be set thousands of times, and the newest setting counts" {
     expect filter.classification(site) == if turn % 2 == 0 { :always } else { :never }
   }
 }
+
+// These give names with parts that are empty, end in a separator or begin with another part.
+table Piece | text: Str {
+  letter    | "a"
+  accent    | "é"
+  dot       | "."
+  slash     | "/"
+  colon     | ":"
+}
+
+type Name = List<Piece> where it.size <= 3
+data Timed { name: Name, is_detailed: Bool, is_brief: Bool }
+
+fn text_of(name: Name) -> Text { name.map(piece => piece.text).join("") }
+
+test "after cleaning up many components, each site is classified as a new one would be" (
+  overrides: [Timed; 24],
+  ending: Name,
+) {
+  var filter = Filter.new(:info)
+  ids = overrides.map(override => {
+    filter.register(Site { component: text_of(override.name) + text_of(ending), level: :debug })
+  })
+
+  for override in overrides {
+    _ = filter.add(Directive {
+      component: text_of(override.name),
+      level: if override.is_detailed { :debug } else { :info },
+      expires: noon + if override.is_brief { 1m } else { 2m },
+    })
+  }
+
+  for now in [noon + 1m, noon + 2m] {
+    _ = filter.remove_expired(now)
+    for id in ids {
+      twin = filter.register(copy filter.site(id))
+      expect filter.classification(id) == filter.classification(twin)
+    }
+  }
+}
