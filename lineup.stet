@@ -148,7 +148,18 @@ fn Group.near(self, component: Str) -> Group {
   }
 
   var near = Group { rules: [] }, hidden_until = Map<Str, Moment>()
-  for rule in @rules {
+  for at, rule in @rules {
+    invariant every kept in near.rules { @rules[..at].has(kept) }
+    invariant every done in @rules[..at] {
+      if are_related(done.directive.component, component) { near.stands_in_for(done) }
+    }
+
+    invariant every name: Text {
+      if hidden_until.get(name) is some(end) {
+        any kept in near.rules { kept.directive.component == name and end_of(kept) == end }
+      }
+    }
+
     own = rule.directive.component[..]
     if not are_related(own, component) { continue }
     if hidden_until.get(own) is some(end) and end_of(rule) <= end { continue }
@@ -156,6 +167,7 @@ fn Group.near(self, component: Str) -> Group {
     near.rules.push(rule)
   }
 
+  proof near_rules_are_enough(self, near, component)
   near
 }
 
@@ -237,6 +249,16 @@ spec fn Group.follows(self, before: Group, from: Shifts, to: Shifts) -> Bool {
 
 spec fn rise(from: Group, to: Group, site: Site, is_enabled: Bool) -> Int {
   Int(to.has_exposed(site, is_enabled)) - Int(from.has_exposed(site, is_enabled))
+}
+
+// Whether the group has the rule, or one that hides it from every site.
+spec fn Group.stands_in_for(self, rule: Rule) -> Bool {
+  any rival in @rules {
+    rival == rule
+      or (rival.directive.component == rule.directive.component
+        and comes_first(rival, rule)
+        and end_of(rule) <= end_of(rival))
+  }
 }
 
 spec fn Group.is_apart_from(self, other: Group) -> Bool {

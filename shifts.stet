@@ -48,10 +48,22 @@ fn Shift.add(edit self, component: Str, take one: Edit) {
     return
   }
 
-  var sample = Site { component, level: :error }
-  for level in Level.all {
-    sample.level = level
-    @by_level[Int(level)] = one.apply(sample, @by_level[Int(level)])
+  proof even_edit_needs_one_sample(one, component)
+  for at, level in Level.all {
+    invariant @uneven == old @uneven
+    invariant every other: Level {
+      if Int(other) < at {
+        one.leads(
+          Site { component, level: other },
+          (old @by_level)[Int(other)],
+          @by_level[Int(other)],
+        )
+      } else {
+        @by_level[Int(other)] == (old @by_level)[Int(other)]
+      }
+    }
+
+    @by_level[at] = one.apply(Site { component, level }, @by_level[at])
   }
 }
 
@@ -81,6 +93,10 @@ fn Shifts.apply_by_prefix(self, site: Site, before: Tally) -> Tally {
 
   var tally = before
   for end in 0..site.component.size + 1 {
+    invariant tally.enabling == before.enabling + @gain_below(end, site, true)
+    invariant tally.disabling == before.disabling + @gain_below(end, site, false)
+
+    proof one_more_prefix(self, site, end)
     if not is_between_parts(site.component, end) { continue }
     if @by_component.get(site.component[..end]) is some(shift) { tally = shift.apply(site, tally) }
   }
@@ -99,6 +115,8 @@ fn Shift.apply(self, site: Site, before: Tally) -> Tally {
 }
 
 fn Edit.apply(self, site: Site, before: Tally) -> Tally {
+  claim @leads(site, before, result)
+
   before.plus(@after.tally(site)).minus(@before.tally(site))
 }
 
@@ -120,4 +138,10 @@ spec fn Shift.gain(self, site: Site, is_enabled: Bool) -> Int {
 
 spec fn Edit.gain(self, site: Site, is_enabled: Bool) -> Int {
   rise(@before, @after, site, is_enabled)
+}
+
+spec fn Edit.leads(self, site: Site, from: Tally, to: Tally) -> Bool {
+  to.enabling == from.enabling + @gain(site, true)
+    and to.disabling == from.disabling + @gain(site, false)
+    and to.forbidding == from.forbidding
 }

@@ -16,6 +16,101 @@ proof fn other_components_are_ignored(from: Group, to: Group, component: Str) {
   }
 }
 
+proof fn near_rules_are_enough(all: Group, near: Group, component: Str) {
+  require every rule in near.rules { all.rules.has(rule) }
+  require every rule in all.rules {
+    if are_related(rule.directive.component, component) { near.stands_in_for(rule) }
+  }
+
+  claim every site: Site {
+    every is_enabled: Bool {
+      if prefix_covers(component, site.component) { rise(all, near, site, is_enabled) == 0 }
+    }
+  } by {
+    // Of two prefixes of the site's component, one starts with the other.
+    prove every rule in all.rules {
+      if rule.directive.covers(site.component) { are_related(rule.directive.component, component) }
+    }
+
+    hidden_rules_do_not_count(all, near, site)
+  }
+}
+
+proof fn hidden_rules_do_not_count(all: Group, near: Group, site: Site) {
+  require every rule in near.rules { all.rules.has(rule) }
+  require every rule in all.rules {
+    if rule.directive.covers(site.component) { near.stands_in_for(rule) }
+  }
+
+  claim every is_enabled: Bool { rise(all, near, site, is_enabled) == 0 }
+
+  prove every rule in all.rules {
+    if all.is_exposed(rule, site) { near.rules.has(rule) and near.is_exposed(rule, site) }
+  }
+
+  prove every rule in near.rules {
+    if near.is_exposed(rule, site) { all.is_exposed(rule, site) }
+  }
+}
+
+// With no rule for a longer component, a group treats all that a component covers as it does that.
+proof fn covered_sites_are_alike(group: Group, sample: Site, site: Site) {
+  require not group.goes_beyond(sample.component)
+  require prefix_covers(sample.component, site.component) and sample.level == site.level
+
+  claim every is_enabled: Bool {
+    group.has_exposed(site, is_enabled) == group.has_exposed(sample, is_enabled)
+  }
+
+  prove every rule in group.rules {
+    rule.directive.covers(site.component) == rule.directive.covers(sample.component)
+  }
+
+  prove every rule in group.rules {
+    group.is_exposed(rule, site) == group.is_exposed(rule, sample)
+  }
+}
+
+proof fn even_edit_needs_one_sample(one: Edit, component: Text) {
+  require not one.before.goes_beyond(component) and not one.after.goes_beyond(component)
+
+  claim every site: Site {
+    every is_enabled: Bool {
+      if prefix_covers(component, site.component) {
+        one.gain(site, is_enabled) == one.gain(Site { component, level: site.level }, is_enabled)
+      }
+    }
+  } by {
+    covered_sites_are_alike(one.before, Site { component, level: site.level }, site)
+    covered_sites_are_alike(one.after, Site { component, level: site.level }, site)
+  }
+}
+
+// Only one prefix of the site's component has this size.
+proof fn one_more_prefix(shifts: Shifts, site: Site, end: Size) {
+  require end <= site.component.size
+
+  claim every is_enabled: Bool {
+    shifts.gain_below(end + 1, site, is_enabled) - shifts.gain_below(end, site, is_enabled)
+      == if is_between_parts(site.component, end)
+          and shifts.by_component.get(site.component[..end]) is some(shift) {
+            shift.gain(site, is_enabled)
+          } else {
+            0
+          }
+  }
+}
+
+// The gain from the components that are shorter than `size`.
+spec fn Shifts.gain_below(self, size: Int, site: Site, is_enabled: Bool) -> Int {
+  @by_component.entry_list()
+    .sum(entry => if entry.key.size < size and prefix_covers(entry.key, site.component) {
+      entry.value.gain(site, is_enabled)
+    } else {
+      0
+    })
+}
+
 proof fn only_covering_rules_count(a: Group, b: Group, site: Site) {
   require every rule: Rule {
     if rule.directive.covers(site.component) { a.rules.has(rule) == b.rules.has(rule) }
