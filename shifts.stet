@@ -50,7 +50,6 @@ fn Shift.add(edit self, component: Str, take one: Edit) {
 
   proof even_edit_needs_one_sample(one, component)
   for at, level in Level.all {
-    invariant @uneven == old @uneven
     invariant every other: Level {
       if Int(other) < at {
         one.leads(

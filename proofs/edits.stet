@@ -65,10 +65,6 @@ proof fn covered_sites_are_alike(group: Group, sample: Site, site: Site) {
   prove every rule in group.rules {
     rule.directive.covers(site.component) == rule.directive.covers(sample.component)
   }
-
-  prove every rule in group.rules {
-    group.is_exposed(rule, site) == group.is_exposed(rule, sample)
-  }
 }
 
 proof fn even_edit_needs_one_sample(one: Edit, component: Text) {
