@@ -111,6 +111,7 @@ fn Group.remove_where(edit self, is_removed: pure fn(Rule) -> Bool, edit shifts:
   }
 
   claim @follows(old self, old shifts, shifts)
+  claim terminates
 
   while @rules.first_where(rule => is_removed(rule)) is some(first) {
     decreases @rules.size

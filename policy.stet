@@ -67,6 +67,7 @@ pub type Change {
   limits: List<Rule> = [],
   is_removal: Bool = false,
 }
+  claim every limit in @limits { @rules.has(limit) }
 
 pub fn Policy.add(edit self, take directive: Directive) -> Change {
   claim result.rules == [Rule { id: DirectiveId(old @next_id), directive: old directive }]

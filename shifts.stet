@@ -5,7 +5,7 @@
 part of policy
 
 // What a change does, under each component whose rules it changed.
-pub type Shifts { by_component: Map<Text, Shift> = Map() }
+type Shifts { by_component: Map<Text, Shift> = Map() }
 
 // Most edits do the same to every site that they cover and that has the same level, so those are
 // added up once. The others have rules for longer components, and are worked out for each site.
@@ -119,7 +119,7 @@ fn Edit.apply(self, site: Site, before: Tally) -> Tally {
   before.plus(@after.tally(site)).minus(@before.tally(site))
 }
 
-// These definitions are only used by claims. Each is how many more groups give a site this answer.
+// These definitions are only used by claims. A gain is how many more groups can give this answer.
 
 spec fn Shifts.gain(self, site: Site, is_enabled: Bool) -> Int {
   @by_component.entry_list().sum(entry => if prefix_covers(entry.key, site.component) {

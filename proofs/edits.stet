@@ -1,4 +1,5 @@
-// Why `retally` may skip most rules and sites: only the rules that cover a site affect its tally.
+// Why a change's shifts are enough: only the rules that cover a site and aren't hidden affect its
+// tally, and most edits do the same to all the sites of one level.
 
 part of policy
 
@@ -53,7 +54,7 @@ proof fn hidden_rules_do_not_count(all: Group, near: Group, site: Site) {
   }
 }
 
-// With no rule for a longer component, a group treats all that a component covers as it does that.
+// If no rule has a longer component than the sample's, the sample stands for each site under it.
 proof fn covered_sites_are_alike(group: Group, sample: Site, site: Site) {
   require not group.goes_beyond(sample.component)
   require prefix_covers(sample.component, site.component) and sample.level == site.level
