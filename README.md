@@ -234,16 +234,22 @@ figures in brackets are for overrides that each cover every site.
 
 | Overrides | An always or never site | A conditional site | Adding an override |
 |-:|-:|-:|-:|
-| 10 | 2 ns | 30 ns (130 ns) | 0.05 ms (0.08 ms) |
-| 1,000 | 2 ns | 2 µs (8 µs) | 0.05 ms (0.08 ms) |
+| 10 | 2 ns | 30 ns (130 ns) | 0.05 ms (0.05 ms) |
+| 1,000 | 2 ns | 2 µs (8 µs) | 0.05 ms (0.05 ms) |
 
 A full check looks at every directive, and so does `register`. For each directive, a check goes
-through the operations and the steps at most once. A change goes through the directives and the
-sites once. For each site that it covers, it also looks at the directives that have the very same
-steps. So directives for thousands of customers are cheap to add, but a change is slow if it shares
-its steps with thousands of others, and covers thousands of sites.
-A directive that a newer one hides costs as much as any other, so remove the ones that you've
-replaced. Limits add nothing to what another change costs for each site.
+through the operations and the steps at most once.
+
+A change goes through the directives and the sites. For each site that it covers, it may also look
+at the directives that have the very same steps and a related component. So directives for thousands
+of customers are cheap to add and to clean up, but a change is slow if it shares its steps with
+directives for thousands of components under its own, and covers thousands of sites.
+- Limits, directives with other steps and hidden repeats add nothing to what a change costs for each
+  site. A repeat is hidden if a newer one with the same component and steps ends no sooner.
+- Each repeat keeps its id until it's removed, and a full check still looks at it. So `renew` an
+  override if you can, and remove the directives that you've replaced.
+- `remove_expired` takes no more than five times as long as removing the same overrides by id, and
+  is usually much quicker.
 
 ## What's proved
 Each of these holds whatever the nesting and the event's own fields. They go by the `now` that you
@@ -327,10 +333,11 @@ the claims of Stet's own libraries as given.
   the compiler or by a panic.
 - That a Context ignores another's id is only tested. It rests on a 64-bit hash of the name and
   fields, which guards against accidents and not against an attacker.
-- Costs are only tested. The scripts in test/ fail if hidden directives, 2,000 limits, or 2,000
-  directives with other steps make a change five times slower. They also fail if a check with 50,000
-  steps and 100,000 operations takes five times as long as a hundred that are a hundredth of its
-  size. Nothing checks the figures under Speed.
+- Costs are only tested. The scripts in test/ fail if hidden directives, repeated overrides, 2,000
+  limits, or 2,000 directives with other steps make a change five times slower, or if cleaning up
+  takes five times as long as removing by id. They also fail if a check with 50,000 steps and
+  100,000 operations takes five times as long as a hundred that are a hundredth of its size. Nothing
+  checks the figures under Speed.
 - Tests compare the package with a slow model that has three caches, and run it with tasks that
   share a Filter. They're all that checks that a listing is in order, with no site twice.
 - A site id or a revision that a Filter hasn't reached is caught at run time, by a panic.
