@@ -1,6 +1,5 @@
 import ./context { Context }
-
-const noon = Moment.from_seconds(1_800_000_000)
+import ./tests/setup { noon }
 
 fn covers(prefix: Str, component: Str) -> Bool {
   Directive { component: prefix, level: :debug }.covers(component)

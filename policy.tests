@@ -1,7 +1,7 @@
 import ./context { Context, Field }
 import ./directive { Step }
+import ./tests/setup { noon }
 
-const noon = Moment.from_seconds(1_800_000_000)
 const acme: Field = ("customer", "acme")
 const europe: Field = ("region", "eu")
 

@@ -3,8 +3,8 @@
 // Each workload is timed among 2,000 directives and among a few, so the machine's speed doesn't
 // matter.
 import verbosity { Filter, Level, ParseError, Site }
+import /tests/setup { noon }
 
-const noon = Moment.from_seconds(1_800_000_000)
 const site_count = 10_000
 const directive_count = 2_000
 const max_slowdown = 5

@@ -3,8 +3,8 @@
 // One long check is timed against a hundred that are a hundredth of its size, so the machine's
 // speed doesn't matter. If the time grew with their product, it would be a hundred times slower.
 import verbosity { Context, Filter, Site }
+import /tests/setup { noon }
 
-const noon = Moment.from_seconds(1_800_000_000)
 const site = Site { component: "db", level: :debug }
 const max_slowdown = 5
 

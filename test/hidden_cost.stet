@@ -4,8 +4,8 @@
 // the same directives with the detail never turned on, so the machine's speed doesn't matter. When
 // each hidden directive took a full check of its own, the first was hundreds of times slower.
 import verbosity { Filter, Site }
+import /tests/setup { noon }
 
-const noon = Moment.from_seconds(1_800_000_000)
 const pair_count = 400
 const max_slowdown = 5
 

@@ -4,8 +4,8 @@
 import verbosity {
   Classification, Context, Decision, DirectiveId, Filter, ParseError, Revision, Site,
 }
+import /tests/setup { noon }
 
-const noon = Moment.from_seconds(1_799_236_800)
 const site_count = 10_000
 const max_slowdown = 5
 

@@ -1,7 +1,7 @@
 // These use the package as another program would.
 import verbosity { Context, Decision, Directive, Filter, Revision, Site }
+import ./setup { noon }
 
-const noon = Moment.from_seconds(1_800_000_000)
 const pool_debug = Site { component: "db.pool", level: :debug }
 
 const debug_for_acme = Directive {

@@ -2,8 +2,7 @@
 import sim
 import tasks
 import verbosity { Classification, Context, Decision, Directive, Filter, Level, Site }
-
-const noon = Moment.from_seconds(1_800_000_000)
+import ./setup { noon }
 
 fn load(edit filter: Filter, text: Str) {
   for directive in verbosity.parse(text, noon) { _ = filter.add(directive) }
@@ -43,7 +42,7 @@ test "a limit keeps a component quiet under any override" {
   expect probe(edit filter, "db.keys.rotate", each(Level.error, Level.debug))
     == ("disabled by limit db.keys=off", :never)
   expect probe(edit filter, "db.keystore", :debug)
-    == ("enabled by debug until 2027-01-15T08:10:00.000Z", :conditional)
+    == ("enabled by debug until 2027-01-06T12:10:00.000Z", :conditional)
 }
 
 test "a limit enables nothing, and leaves room for the levels that it includes" {

@@ -1,5 +1,6 @@
 // Checks README.md's way of making a directive from an outside value.
 import verbosity { Context, Directive, DirectiveId, Filter, Site }
+import ./setup { noon }
 
 fn debug_customer(edit filter: Filter, customer: Str, now: Moment) -> DirectiveId {
   filter.add(Directive {
@@ -21,7 +22,6 @@ test "README.md shows the function that's tested here" {
   expect example_in(readme) is some(shown) and example_in(this_file) == shown
 }
 
-const noon = Moment.from_seconds(1_799_236_800)  // On 2027-01-06.
 const query_debug = Site { component: "db.query", level: :debug }
 
 fn is_detailed(filter: Filter, customer: Str, now: Moment) -> Bool {

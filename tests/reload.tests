@@ -3,6 +3,7 @@ import tasks
 import verbosity {
   Context, Decision, Directive, DirectiveId, Filter, ParseError, Rule, Site, SiteId,
 }
+import ./setup { noon }
 
 data UnwantedOverride { override: Directive }
 
@@ -27,8 +28,6 @@ fn reload_in(file: [u8]) -> Text? {
 test "README.md shows the function that's tested here" {
   expect reload_in(readme) is some(shown) and reload_in(this_file) == shown
 }
-
-const noon = Moment.from_seconds(1_799_236_800)  // On 2027-01-06.
 
 // What a program that reloads has to keep.
 data Program { filter: Filter = Filter.new(:info), loaded: List<DirectiveId> = [] }

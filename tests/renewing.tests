@@ -1,7 +1,7 @@
 // Renewing an override, as another program would.
 import verbosity { Context, DirectiveId, Filter, Site, SiteId }
+import ./setup { noon }
 
-const noon = Moment.from_seconds(1_799_236_800)  // On 2027-01-06.
 const query_debug = Site { component: "db.query", level: :debug }
 
 // A Filter with one registered site, and directives that were added at noon.

@@ -2,8 +2,8 @@
 import sim
 import tasks
 import verbosity { Classification, Context, Directive, Field, Filter, Site, SiteId, Step }
+import ./setup { noon }
 
-const noon = Moment.from_seconds(1_800_000_000)
 const query_debug = Site { component: "db.query", level: :debug }
 const acme: Field = ("customer", "acme")
 

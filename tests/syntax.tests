@@ -1,6 +1,5 @@
 import verbosity { Directive, Field, ParseError, Step, Verbosity, parse }
-
-const noon = Moment.from_seconds(1_800_000_000)
+import ./setup { noon }
 
 test "a directive with every clause" {
   text = `db.pool=debug in request where customer=acme and region="eu; west" for 10m`
@@ -14,14 +13,14 @@ test "a directive with every clause" {
     },
   ]
 
-  expect "{parse(text, noon)[0]}" == text.replace("for 10m", "until 2027-01-15T08:10:00.000Z")
+  expect "{parse(text, noon)[0]}" == text.replace("for 10m", "until 2027-01-06T12:10:00.000Z")
 }
 
 fn reprinted(text: Str) -> List<Text> { parse(text, noon).map(directive => "{directive}") }
 
 expect reprinted(each("", " ;\n\n; ")) == []
 expect reprinted(" INFO ;db = debug\r\n\nhttp=off;") == ["info", "db=debug", "http=off"]
-expect reprinted("debug for 10 minutes ; warn") == ["debug until 2027-01-15T08:10:00.000Z", "warn"]
+expect reprinted("debug for 10 minutes ; warn") == ["debug until 2027-01-06T12:10:00.000Z", "warn"]
 expect reprinted("in=info in where where and=for") == ["in=info in where where and=for"]
 
 test "a directive with several steps" {
