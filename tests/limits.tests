@@ -2,27 +2,14 @@
 import sim
 import tasks
 import verbosity { Classification, Context, Decision, Directive, Filter, Level, Site }
-import ./setup { noon }
-
-fn load(edit filter: Filter, text: Str) {
-  for directive in verbosity.parse(text, noon) { _ = filter.add(directive) }
-}
-
-fn loaded(text: Str) -> Filter {
-  var filter = Filter.new(:info)
-  load(edit filter, text)
-  filter
-}
+import ./helpers { agreed_decision, serving }
+import ./setup { add_text, filter_of, noon }
 
 // Registers a site, and returns its classification and its answer a minute later, inside a request
 // for acme.
 fn probe(edit filter: Filter, component: Str, level: Level) -> (Text, Classification) {
-  var context = Context.new()
-  _ = context.enter("request", [("customer", "acme")])
-  site = Site { component, level }
-  id = filter.register(site)
-  decision = filter.check(site, context, noon + 1m)
-  expect filter.is_enabled(id, context, noon + 1m) == decision.is_enabled
+  id = filter.register(Site { component, level })
+  decision = agreed_decision(filter, id, serving("acme"), noon + 1m)
   decider = match decision.directive {
     some(named) => "{filter.directive(named) else panic("it was never removed")}"
     none => "the default"
@@ -35,7 +22,7 @@ fn probe(edit filter: Filter, component: Str, level: Level) -> (Text, Classifica
 }
 
 test "a limit keeps a component quiet under any override" {
-  var filter = loaded(
+  var filter = filter_of(
     "limit db.keys=off; debug for 10m; db.keys.rotate=trace in request where customer=acme for 10m"
   )
 
@@ -46,13 +33,13 @@ test "a limit keeps a component quiet under any override" {
 }
 
 test "a limit enables nothing, and leaves room for the levels that it includes" {
-  var filter = loaded("limit db=debug")
+  var filter = filter_of("limit db=debug")
   expect probe(edit filter, "db", :info) == ("enabled by the default", :always)
   expect probe(edit filter, "db", :debug) == ("disabled by the default", :never)
   expect probe(edit filter, "db", :trace) == ("disabled by limit db=debug", :never)
 
   seen = filter.revision
-  load(edit filter, "db=trace where customer=acme")
+  _ = add_text(edit filter, "db=trace where customer=acme")
   expect filter.sites_to_reconsider(seen).sites
       .map(id => (filter.site(id).level, filter.classification(id)))
     == [(:debug, :conditional)]
@@ -62,7 +49,7 @@ test "a limit enables nothing, and leaves room for the levels that it includes" 
 }
 
 test "of the limits that apply, the longest component is named, and then the newest" {
-  var filter = loaded("trace; limit db=warn; limit db.pool=debug; limit db=info")
+  var filter = filter_of("trace; limit db=warn; limit db.pool=debug; limit db=info")
   expect probe(edit filter, "db.pool", :warn) == ("enabled by trace", :always)
   expect probe(edit filter, "db.pool", :info) == ("disabled by limit db=warn", :never)
   expect probe(edit filter, "db.pool", :debug) == ("disabled by limit db=info", :never)
@@ -70,7 +57,7 @@ test "of the limits that apply, the longest component is named, and then the new
 }
 
 test "adding and removing a limit lists just the sites that it reclassifies" {
-  var filter = loaded("db=debug; http=debug in request")
+  var filter = filter_of("db=debug; http=debug in request")
   db = filter.register(Site { component: "db", level: :debug })
   http = filter.register(Site { component: "http", level: :debug })
   mail = filter.register(Site { component: "mail", level: :debug })
@@ -78,7 +65,7 @@ test "adding and removing a limit lists just the sites that it reclassifies" {
   expect all.map(id => filter.classification(id)) == [:always, :conditional, :never, :always]
 
   seen = filter.revision
-  limit = filter.add(verbosity.parse("limit info", noon)[0])
+  limit = add_text(edit filter, "limit info")[0]
   added = filter.sites_to_reconsider(seen)
   expect added.sites == [db, http]
   expect all.map(id => filter.classification(id)) == [:never, :never, :never, :always]
@@ -89,7 +76,8 @@ test "adding and removing a limit lists just the sites that it reclassifies" {
 }
 
 test "a site stays never until the last limit that forbids it has gone" {
-  var filter = loaded("limit db=warn; limit db=warn; debug for 1m; debug in job for 1m; db=trace")
+  var filter =
+    filter_of("limit db=warn; limit db=warn; debug for 1m; debug in job for 1m; db=trace")
   site = filter.register(Site { component: "db", level: :debug })
   ids = filter.rules().map(rule => rule.id)
   seen = filter.revision

@@ -1,5 +1,6 @@
 // Checks README.md's way of making a directive from an outside value.
 import verbosity { Context, Directive, DirectiveId, Filter, Site }
+import ./helpers { query_debug, serving }
 import ./setup { noon }
 
 fn debug_customer(edit filter: Filter, customer: Str, now: Moment) -> DirectiveId {
@@ -22,12 +23,8 @@ test "README.md shows the function that's tested here" {
   expect example_in(readme) is some(shown) and example_in(this_file) == shown
 }
 
-const query_debug = Site { component: "db.query", level: :debug }
-
 fn is_detailed(filter: Filter, customer: Str, now: Moment) -> Bool {
-  var context = Context.new()
-  _ = context.enter("request", [("customer", customer)])
-  filter.check(query_debug, context, now).is_enabled
+  filter.check(query_debug, serving(customer), now).is_enabled
 }
 
 test "a name that looks like directives gives one override, for that name" {

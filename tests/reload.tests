@@ -3,7 +3,7 @@ import tasks
 import verbosity {
   Context, Decision, Directive, DirectiveId, Filter, ParseError, Rule, Site, SiteId,
 }
-import ./setup { noon }
+import ./setup { add_text, noon }
 
 data UnwantedOverride { override: Directive }
 
@@ -32,13 +32,8 @@ test "README.md shows the function that's tested here" {
 // What a program that reloads has to keep.
 data Program { filter: Filter = Filter.new(:info), loaded: List<DirectiveId> = [] }
 
-fn Program.load(edit self, text: Str, now: Moment = noon) {
+fn Program.reload(edit self, text: Str, now: Moment = noon) {
   reload(edit @filter, edit @loaded, text, now)
-}
-
-// Adds a directive directly, as the program itself or an operator would.
-fn Program.add(edit self, text: Str, now: Moment = noon) -> DirectiveId {
-  @filter.add(verbosity.parse(text, now)[0])
 }
 
 fn Program.debug_site(edit self, component: Str) -> SiteId {
@@ -51,14 +46,14 @@ fn Program.lines(self) -> List<Text> { @filter.rules().map(rule => "{rule.direct
 
 test "a reload lists the sites that it changes, and keeps the running overrides" {
   var program = Program {}
-  program.load("db=debug")
-  override = program.add("mail=debug for 10m")
+  program.reload("db=debug")
+  override = add_text(edit program.filter, "mail=debug for 10m")[0]
   query = program.debug_site("db.query")
   http = program.filter.register(Site { component: "http", level: :info })
   mail = program.debug_site("mail")
   seen = program.filter.revision
 
-  program.load("http=warn", noon + 1m)
+  program.reload("http=warn", noon + 1m)
   filter = program.filter
   listing = filter.sites_to_reconsider(seen)
   expect listing.sites == [query, http]
@@ -66,17 +61,17 @@ test "a reload lists the sites that it changes, and keeps the running overrides"
   decision = filter.check(filter.site(mail), Context.new(), noon + 1m)
   expect decision.is_enabled and decision.directive == override
 
-  expect program.load("http=loud", noon + 2m) fails ParseError { line: 1, column: 6, .. }
+  expect program.reload("http=loud", noon + 2m) fails ParseError { line: 1, column: 6, .. }
   expect program.filter.rules() == filter.rules()
   expect program.filter.sites_to_reconsider(listing.revision).sites == []
 }
 
 test "a reload replaces the limits that were loaded" {
   var program = Program {}
-  program.load("limit db=off")
-  _ = program.add("debug for 10m")
+  program.reload("limit db=off")
+  _ = add_text(edit program.filter, "debug for 10m")
   (db, http) = (program.debug_site("db"), program.debug_site("http"))
-  program.load("limit http=off")
+  program.reload("limit http=off")
   expect program.filter.is_enabled(db, Context.new(), noon)
   expect program.filter.classification(http) == :never
 }
@@ -84,13 +79,13 @@ test "a reload replaces the limits that were loaded" {
 test "a reload keeps a limit that the program added itself" {
   var program = Program {}
   sites = ["db.keys", "db.query", "http"].map(component => program.debug_site(component))
-  own = [program.add("limit db.keys=off"), program.add("mail=debug for 10m")]
-  program.load("db=debug; limit http=warn")
+  own = add_text(edit program.filter, "limit db.keys=off; mail=debug for 10m")
+  program.reload("db=debug; limit http=warn")
   var cache = sites.map(id => program.filter.classification(id))
   seen = program.filter.revision
   expect cache == [:never, :always, :never]
 
-  program.load("http=debug")
+  program.reload("http=debug")
   for id in program.filter.sites_to_reconsider(seen).sites {
     cache[id.index] = program.filter.classification(id)
   }
@@ -98,31 +93,31 @@ test "a reload keeps a limit that the program added itself" {
   expect cache == [:never, :never, :always]
   expect cache == sites.map(id => program.filter.classification(id))
 
-  program.load("")
+  program.reload("")
   mail = program.debug_site("mail")
   expect program.ids() == own and program.filter.is_enabled(mail, Context.new(), noon + 9m)
 }
 
 test "a reload goes by what it loaded, and not by what a directive says" {
   var program = Program {}
-  program.load("db=debug; http=debug")
+  program.reload("db=debug; http=debug")
   expect program.filter.remove(program.ids()[0])
-  own = program.add("http=debug")
-  program.load("mail=debug")
+  own = add_text(edit program.filter, "http=debug")[0]
+  program.reload("mail=debug")
   expect program.lines() == ["http=debug", "mail=debug"] and program.ids()[0] == own
 }
 
 // Returns the message of a reload that's refused.
 fn Program.refusal(edit self, text: Str, now: Moment = noon) -> Text? {
-  @load(text, now) catch error { return "{error}" }
+  @reload(text, now) catch error { return "{error}" }
   none
 }
 
 test "a reload refuses a text that has an override, and names it" {
   var program = Program {}
   query = program.debug_site("db.query")
-  program.load("db=debug")
-  silence = program.add("db=warn for 1h", noon + 1m)
+  program.reload("db=debug")
+  silence = add_text(edit program.filter, "db=warn for 1h", noon + 1m)[0]
   before = copy program.filter
   refused: List<(Text, Text)> = [
     ("info; db=debug until 2027-01-06T18:00:00Z", "db=debug until 2027-01-06T18:00:00.000Z"),
@@ -139,7 +134,7 @@ test "a reload refuses a text that has an override, and names it" {
       == Decision { is_enabled: false, directive: silence }
   }
 
-  program.load("http=warn", noon + 5m)
+  program.reload("http=warn", noon + 5m)
   expect program.lines() == ["db=warn until 2027-01-06T13:01:00.000Z", "http=warn"]
   expect program.ids()[0] == silence
 }
@@ -166,7 +161,7 @@ test "a reload replaces just what the last one loaded, or changes nothing" (acti
   for action in actions {
     before = copy program.filter.rules()
     match action {
-      :add(line) => if line != :mistake { own.push(program.add(line.text)) }
+      :add(line) => if line != :mistake { own.append(add_text(edit program.filter, line.text)) }
       :remove(pick) => if not before.is_empty() {
         expect program.filter.remove(before[Int(pick) % before.size].id)
       }
@@ -182,14 +177,14 @@ fn Program.expect_reload(edit self, lines: [Line], own: [Rule]) {
   texts: List<Text> = lines.map(line => line.text)
   text = texts.join("\n")
   if lines.has(:mistake) {
-    expect @load(text) fails ParseError { .. }
+    expect @reload(text) fails ParseError { .. }
     expect @filter.rules() == before.rules() and @filter.revision == before.revision
   } else if lines.first_where(line => line.is_override) is some(first) {
     named = "{verbosity.parse(first.text, noon)[0]}"
     expect @refusal(text) is some(message) and message.contains(named)
     expect @filter.rules() == before.rules() and @filter.revision == before.revision
   } else {
-    @load(text)
+    @reload(text)
     expect @filter.rules().first_items(own.size) == own and @lines()[own.size..] == texts
   }
 }
@@ -197,15 +192,15 @@ fn Program.expect_reload(edit self, lines: [Line], own: [Rule]) {
 shared port Shared = Program { reload_from, is_enabled }
 
 fn Program.reload_from(edit self, text: Str) {
-  @load(text) catch error { panic("{error}") }
+  @reload(text) catch error { panic("{error}") }
 }
 
 fn Program.is_enabled(self, site: SiteId) -> Bool { @filter.is_enabled(site, Context.new(), noon) }
 
 test "tasks never see a gap between the old limits and the new ones" {
   var program = Program {}
-  program.load("limit db.keys=off")
-  _ = program.add("debug for 10m")
+  program.reload("limit db.keys=off")
+  _ = add_text(edit program.filter, "debug for 10m")
   (keys, query) = (program.debug_site("db.keys"), program.debug_site("db.query"))
   with Shared = take program {
     _ = simulate(

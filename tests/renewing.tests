@@ -1,43 +1,14 @@
 // Renewing an override, as another program would.
-import verbosity { Context, DirectiveId, Filter, Site, SiteId }
+import verbosity { Context }
+import ./helpers { Bench, serving }
 import ./setup { noon }
-
-const query_debug = Site { component: "db.query", level: :debug }
-
-// A Filter with one registered site, and directives that were added at noon.
-data Bench { filter: Filter, site: SiteId, ids: List<DirectiveId> }
-
-fn Bench.new(text: Str) -> Bench {
-  var filter = Filter.new(:info)
-  site = filter.register(query_debug)
-  ids = verbosity.parse(text, noon).map(directive => filter.add(directive))
-  Bench { filter, site, ids }
-}
-
-// Directives are numbered from 1, in the order that they were added.
-fn Bench.renew(edit self, number: Int, now: Moment, duration: Duration) -> Moment? {
-  @filter.renew(@ids[number - 1], now, duration)
-}
-
-fn Bench.answer(self, now: Moment, context: Context = Context.new()) -> Text {
-  decision = @filter.check(query_debug, context, now)
-  expect @filter.is_enabled(@site, context, now) == decision.is_enabled
-  decider = decision.directive.map(id => "{id}") else "default"
-  "{if decision.is_enabled { "enabled" } else { "disabled" }} by {decider}"
-}
-
-fn serving(customer: Str) -> Context {
-  var context = Context.new()
-  _ = context.enter("request", [("customer", customer)])
-  context
-}
 
 test "a renewed override runs on under the same id, for the same customer" {
   var bench = Bench.new("db=debug where customer=acme for 10m")
   expect bench.renew(1, noon + 8m, 10m) == noon + 18m
-  expect bench.answer(noon + each(10m, 18m - 1s), serving("acme")) == "enabled by 1"
-  expect bench.answer(noon + 18m, serving("acme")) == "disabled by default"
-  expect bench.answer(noon + 10m, serving("bolt")) == "disabled by default"
+  expect bench.answer(serving("acme"), now: noon + each(10m, 18m - 1s)) == "enabled by 1"
+  expect bench.answer(serving("acme"), now: noon + 18m) == "disabled by default"
+  expect bench.answer(serving("bolt"), now: noon + 10m) == "disabled by default"
   expect bench.filter.directive(bench.ids[0])?.expires == noon + 18m
   expect bench.filter.rules().map(rule => "{rule.directive}")
     == ["db=debug where customer=acme until 2027-01-06T12:18:00.000Z"]
@@ -46,7 +17,7 @@ test "a renewed override runs on under the same id, for the same customer" {
 test "renewing never shortens an override, and doing it twice does no harm" {
   var bench = Bench.new("db=debug for 10m")
   expect bench.renew(1, noon + 2m, 1m) == noon + 10m
-  expect bench.answer(noon + 4m) == "enabled by 1"
+  expect bench.answer(now: noon + 4m) == "enabled by 1"
   expect bench.renew(1, noon + 5m, 10m) == noon + 15m
   expect bench.renew(1, noon + 5m, 10m) == noon + 15m
   expect bench.renew(1, noon + 14m, 10m) == noon + 24m
@@ -55,8 +26,8 @@ test "renewing never shortens an override, and doing it twice does no harm" {
 test "a renewed override still loses to the newer one that turned it down" {
   var bench = Bench.new("db=debug for 20m; db=warn for 10m")
   expect bench.renew(1, noon + 5m, 30m) == noon + 35m
-  expect bench.answer(noon + 6m) == "disabled by 2"
-  expect bench.answer(noon + each(10m, 34m)) == "enabled by 1"
+  expect bench.answer(now: noon + 6m) == "disabled by 2"
+  expect bench.answer(now: noon + each(10m, 34m)) == "enabled by 1"
   expect bench.filter.rules().map(rule => rule.id) == bench.ids
 }
 
@@ -88,9 +59,9 @@ test "a renewed override keeps its steps, and prints its new expiry" {
   expect verbosity.parse("{renewed}", noon) == [renewed]
 
   _ = context.enter("request")
-  expect bench.answer(noon + 1h, context) == "disabled by default"
+  expect bench.answer(context, now: noon + 1h) == "disabled by default"
   _ = context.enter("query")
-  expect bench.answer(noon + 1h, context) == "enabled by 1"
+  expect bench.answer(context, now: noon + 1h) == "enabled by 1"
 }
 
 test "an expired override isn't brought back, whether or not it was cleaned up" {
@@ -99,7 +70,7 @@ test "an expired override isn't brought back, whether or not it was cleaned up" 
   if each(false, true) { _ = bench.filter.remove_expired(now) }
   before = copy bench.filter.rules()
   expect bench.renew(1, now, 10m) is none
-  expect bench.answer(now) == "disabled by default" and bench.filter.rules() == before
+  expect bench.answer(now: now) == "disabled by default" and bench.filter.rules() == before
 }
 
 test "an override can be renewed at its last moment, and for longer than time lasts" {
@@ -107,7 +78,7 @@ test "an override can be renewed at its last moment, and for longer than time la
   expect bench.renew(1, noon + 10m - 1us, 2us) == noon + 10m + 1us
   expect bench.renew(1, noon + 10m, Duration.from_seconds(Int.max_value()))
     == Moment.checked_from_micros(1 << 59)
-  expect bench.answer(noon + 1_000_000h) == "enabled by 1"
+  expect bench.answer(now: noon + 1_000_000h) == "enabled by 1"
 }
 
 test "a site is listed just when renewing uncovers an override or hides it" {

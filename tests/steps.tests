@@ -1,34 +1,11 @@
 // Directives with several steps, and an event's own fields, as another program would use them.
 import sim
 import tasks
-import verbosity { Classification, Context, Directive, Field, Filter, Site, SiteId, Step }
+import verbosity { Classification, Context, Directive, Field, Filter, Step }
+import ./helpers { Bench }
 import ./setup { noon }
 
-const query_debug = Site { component: "db.query", level: :debug }
 const acme: Field = ("customer", "acme")
-
-// A Filter with one registered site.
-data Bench { filter: Filter, site: SiteId }
-
-fn Bench.new(text: Str) -> Bench {
-  var filter = Filter.new(:info)
-  site = filter.register(query_debug)
-  var bench = Bench { filter, site }
-  bench.add(text)
-  bench
-}
-
-fn Bench.add(edit self, text: Str) {
-  for directive in verbosity.parse(text, noon) { _ = @filter.add(directive) }
-}
-
-// Directives are numbered from 1, in the order that they were added.
-fn Bench.answer(self, context: Context, fields: [Field] = [], now: Moment = noon + 1m) -> Text {
-  decision = @filter.check_with(query_debug, context, now, fields)
-  expect @filter.is_enabled_with(@site, context, now, fields) == decision.is_enabled
-  decider = decision.directive.map(id => "{id}") else "default"
-  "{if decision.is_enabled { "enabled" } else { "disabled" }} by {decider}"
-}
 
 // "a x=1 > b" enters `a` with the field x=1, and then `b`.
 fn nested(path: Str) -> Context {
