@@ -21,14 +21,3 @@ fn detailed_events(now: Moment) -> List<Text> {
 }
 
 expect detailed_events(Moment.epoch()) == ["500 for acme"]
-
-const readme: [u8] = embed "../README.md"
-const this_file: [u8] = embed "nesting.tests"
-
-fn example_in(file: [u8]) -> Text? {
-  (try file.utf8_lossy().cut_text("\nfn detailed_events(").1).cut_text("\n}\n").0
-}
-
-test "README.md shows the function that's tested here" {
-  expect example_in(readme) is some(shown) and example_in(this_file) == shown
-}

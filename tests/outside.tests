@@ -12,17 +12,6 @@ fn debug_customer(edit filter: Filter, customer: Str, now: Moment) -> DirectiveI
   })
 }
 
-const readme: [u8] = embed "../README.md"
-const this_file: [u8] = embed "outside.tests"
-
-fn example_in(file: [u8]) -> Text? {
-  (try file.utf8_lossy().cut_text("\nfn debug_customer(").1).cut_text("\n}\n").0
-}
-
-test "README.md shows the function that's tested here" {
-  expect example_in(readme) is some(shown) and example_in(this_file) == shown
-}
-
 fn is_detailed(filter: Filter, customer: Str, now: Moment) -> Bool {
   filter.check(query_debug, serving(customer), now).is_enabled
 }

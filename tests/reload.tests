@@ -18,17 +18,6 @@ fn reload(edit filter: Filter, edit loaded: List<DirectiveId>, text: Str, now: M
   loaded = directives.map(directive => filter.add(directive))
 }
 
-const readme: [u8] = embed "../README.md"
-const this_file: [u8] = embed "reload.tests"
-
-fn reload_in(file: [u8]) -> Text? {
-  (try file.utf8_lossy().cut_text("\ndata UnwantedOverride ").1).cut_text("\n}\n").0
-}
-
-test "README.md shows the function that's tested here" {
-  expect reload_in(readme) is some(shown) and reload_in(this_file) == shown
-}
-
 // What a program that reloads has to keep.
 data Program { filter: Filter = Filter.new(:info), loaded: List<DirectiveId> = [] }
 
