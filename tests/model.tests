@@ -2,7 +2,7 @@
 // site can be classified by trying every situation. The model calls nothing of the package's.
 import verbosity {
   Classification, Context, Decision, Directive, DirectiveId, Field, Filter, Level, OperationId,
-  Revision, Site, SiteId, Verbosity,
+  Revision, Site, SiteId, Step, Verbosity,
 }
 
 table Component | text: Str {
@@ -103,7 +103,7 @@ const pair_sets: List<Pairs> = [
 ]
 
 // Tries every time with no operation, with each single one, and with those that each chain asks
-// for. Other contexts are left to the steps, which check each cached answer where they stand, and
+// for. Other contexts are left to the moves, which check each cached answer where they stand, and
 // to the test that tries every short one.
 fn classify(model: Model, place: Place) -> Classification {
   var answers = Set<Bool>()
@@ -135,7 +135,7 @@ fn directive_of(setting: Setting, steps: [Scope]) -> Directive {
     component: setting.component.text,
     operation: first.name.text,
     fields: fields_of(first),
-    later_steps: steps[min(1, steps.size)..].map(step => verbosity.Step {
+    later_steps: steps[min(1, steps.size)..].map(step => Step {
       operation: step.name.text,
       fields: fields_of(step),
     }),
@@ -153,8 +153,9 @@ fn site_of(place: Place) -> Site { Site { component: place.component.text, level
 type Pick = Int where 0 <= it <= 7
 type Follower = first | second | third
 
-// A Pick chooses among all the directives or operations so far, including those that have gone.
-type Step =
+// What a program may do next. A Pick chooses among all the directives or operations so far,
+// including those that have gone.
+type Move =
   | add(Setting)
   | add_chain(Setting, Later)
   | add_limit(Limit)
@@ -199,39 +200,44 @@ data World {
 test "the package agrees with the model" (
   settings: List<Setting>,
   first_place: Place,
-  steps: List<Step>,
+  moves: List<Move>,
 ) {
   set_time_limit(120s)
 
   // In a long run, limits soon stop most sites, which would hide a mistake in the other directives.
   has_limits = each(false, true)
   var world = World {}, context = Context.new()
-  opening: List<Step> = [:register(first_place), :catch_up(:first), :catch_up(:second)]
-  for step in opening + settings.map(setting => Step.add(setting)) + steps {
-    if step is :add_limit(_) and not has_limits { continue }
-    world.take_step(edit context, step)
+  opening: List<Move> = [:register(first_place), :catch_up(:first), :catch_up(:second)]
+  for move in opening + settings.map(setting => Move.add(setting)) + moves {
+    if move is :add_limit(_) and not has_limits { continue }
+    world.make_move(edit context, move)
     world.expect_agreement(context)
   }
 }
 
-// Random steps seldom stack limits on one site, or remove one, so this does both every time.
+// Makes the moves in a new World. One cache catches up before each, so it's told of just that one.
+fn expect_agreement_throughout(moves: [Move]) {
+  var world = World {}, context = Context.new()
+  for move in moves {
+    world.make_move(edit context, :catch_up(:first))
+    world.make_move(edit context, move)
+    world.expect_agreement(context)
+  }
+}
+
+// Random moves seldom stack limits on one site, or remove one, so this does both every time.
 test "the package agrees with the model as limits come and go" (
   settings: List<Setting>,
   limits: [Limit; 4],
   places: [Place; 3],
   picks: [Pick; 6],
 ) {
-  var world = World {}, context = Context.new()
-  steps = limits.map(limit => Step.add_limit(limit))
-    + places.map(place => Step.register(place))
-    + settings.first_items(4).map(setting => Step.add(setting))
-    + picks.map(pick => Step.remove(pick))
-    + limits.map(limit => Step.add_limit(limit))
-  for step in steps {
-    world.take_step(edit context, :catch_up(:first))
-    world.take_step(edit context, step)
-    world.expect_agreement(context)
-  }
+  moves = limits.map(limit => Move.add_limit(limit))
+    + places.map(place => Move.register(place))
+    + settings.first_items(4).map(setting => Move.add(setting))
+    + picks.map(pick => Move.remove(pick))
+    + limits.map(limit => Move.add_limit(limit))
+  expect_agreement_throughout(moves)
 }
 
 data Rival { component: Component, is_scoped: Bool, is_detailed: Bool }
@@ -245,26 +251,21 @@ fn setting_of(rival: Rival, expires: Second) -> Setting {
   }
 }
 
-// Random steps seldom renew an override that hides another or is hidden, so these share two scopes.
+// Random moves seldom renew an override that hides another or is hidden, so these share two scopes.
 test "the package agrees with the model as rival overrides are renewed" (
   rivals: [Rival; 4],
   renewals: [Renewal; 6],
   cleaned_at: Second,
 ) {
-  var world = World {}, context = Context.new()
   settings = rivals.map(rival => setting_of(rival, 1))
 
   // Each is tried again at the start, when every override is still running.
   tries: List<Renewal> = renewals.flat_map(renewal => [renewal, Renewal { ..renewal, now: 0 }])
-  steps = Component.all.map(component => Step.register(Place { component, level: :debug }))
-    + settings.map(setting => Step.add(setting))
-    + tries.map(renewal => Step.renew(renewal))
+  moves = Component.all.map(component => Move.register(Place { component, level: :debug }))
+    + settings.map(setting => Move.add(setting))
+    + tries.map(renewal => Move.renew(renewal))
     + [:remove_expired(cleaned_at)]
-  for step in steps {
-    world.take_step(edit context, :catch_up(:first))
-    world.take_step(edit context, step)
-    world.expect_agreement(context)
-  }
+  expect_agreement_throughout(moves)
 }
 
 data Repeat { rival: Rival, expires: Second }
@@ -274,17 +275,12 @@ test "the package agrees with the model as repeats are removed and cleaned up" (
   repeats: [Repeat; 10],
   picks: [Pick; 3],
 ) {
-  var world = World {}, context = Context.new()
   settings = repeats.map(repeat => setting_of(repeat.rival, repeat.expires))
-  steps = Component.all.map(component => Step.register(Place { component, level: :debug }))
-    + settings.map(setting => Step.add(setting))
-    + picks.map(pick => Step.remove(pick))
+  moves = Component.all.map(component => Move.register(Place { component, level: :debug }))
+    + settings.map(setting => Move.add(setting))
+    + picks.map(pick => Move.remove(pick))
     + [:remove_expired(1), :remove_expired(2), :remove_expired(3)]
-  for step in steps {
-    world.take_step(edit context, :catch_up(:first))
-    world.take_step(edit context, step)
-    world.expect_agreement(context)
-  }
+  expect_agreement_throughout(moves)
 }
 
 // With so few kinds of operation, chains often match, nearly match or hide one another.
@@ -307,8 +303,8 @@ fn short_nestings(depth: Int) -> List<List<Scope>> {
 test "chains agree with the model in every short context" (chains: [Chain; 5], pick: Pick) {
   var world = World {}, outside = Context.new()
   place = Place { component: :db, level: :debug }
-  world.take_step(edit outside, :register(place))
-  steps = chains.map(chain => {
+  world.make_move(edit outside, :register(place))
+  moves = chains.map(chain => {
     scopes = chain.scopes.map(at => few_scopes[at])
     setting = Setting {
       component: if chain.is_for_db { :db } else { :root },
@@ -317,11 +313,11 @@ test "chains agree with the model in every short context" (chains: [Chain; 5], p
       expires: if chain.is_override { 1 } else { none },
     }
 
-    Step.add_chain(setting, scopes[1..])
+    Move.add_chain(setting, scopes[1..])
   })
 
-  for step in steps + [:remove(pick)] {
-    world.take_step(edit outside, step)
+  for move in moves + [:remove(pick)] {
+    world.make_move(edit outside, move)
     var answers = Set<Bool>()
     for scopes in short_nestings(3) {
       var context = Context.new()
@@ -342,8 +338,8 @@ test "chains agree with the model in every short context" (chains: [Chain; 5], p
 
 data WorkFailed {}
 
-fn World.take_step(edit self, edit context: Context, step: Step) {
-  match step {
+fn World.make_move(edit self, edit context: Context, move: Move) {
+  match move {
     :add(setting) => @add_setting(setting, [])
     :add_chain(setting, later) => @add_setting(setting, later)
     :add_limit(limit) => {
