@@ -9,10 +9,6 @@ part of policy
 // `always` and `never` hold in every context, at every time and for any fields of the event.
 pub type Classification = always | never | conditional
 
-// Every override has expired by now, since no Moment is later.
-const end_of_time: Moment = Moment.epoch() + (1 << 59) * 1us
-const start_of_time: Moment = Moment.epoch() - (1 << 59) * 1us
-
 // How many of the lineup's groups can enable a site, how many can disable it, and how many limits
 // forbid it. The first two ignore the limits, so they're still right once those have gone.
 pub type Tally { enabling: Int, disabling: Int, forbidding: Int = 0 }

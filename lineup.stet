@@ -39,16 +39,15 @@ fn Lineup.add(edit self, take rule: Rule, edit shifts: Shifts) {
   }
 }
 
-fn Lineup.remove_where(edit self, is_removed: pure fn(Rule) -> Bool) -> Shifts {
+fn Lineup.remove_where(edit self, is_removed: pure fn(Rule) -> Bool, edit shifts: Shifts) {
   claim every rule: Rule {
     @has(rule) == ((old self).has(rule) and not is_removed(rule))
   }
 
-  claim @follows(old self, Shifts {}, result)
+  claim @follows(old self, old shifts, shifts)
 
-  var shifts = Shifts {}
   for at in 0..@groups.size {
-    invariant @groups.size == old @groups.size and @follows(old self, Shifts {}, shifts)
+    invariant @groups.size == old @groups.size and @follows(old self, old shifts, shifts)
     invariant every index, group in @groups {
       every rule: Rule {
         group.rules.has(rule)
@@ -60,20 +59,18 @@ fn Lineup.remove_where(edit self, is_removed: pure fn(Rule) -> Bool) -> Shifts {
   }
 
   @groups.retain(group => not group.rules.is_empty())
-  shifts
 }
 
 // Puts a rule in place of the one with its id.
-fn Lineup.replace(edit self, rule: Rule) -> Shifts {
+fn Lineup.replace(edit self, rule: Rule, edit shifts: Shifts) {
   claim every other: Rule {
     @has(other) == (other == rule or ((old self).has(other) and other.id != rule.id))
   }
 
-  claim @follows(old self, Shifts {}, result)
+  claim @follows(old self, old shifts, shifts)
 
-  var shifts = @remove_where(other => other.id == rule.id)
+  @remove_where(other => other.id == rule.id, edit shifts)
   @add(rule, edit shifts)
-  shifts
 }
 
 fn Group.has_scope_of(self, rule: Rule) -> Bool {
@@ -97,11 +94,11 @@ fn Group.add(edit self, take rule: Rule, edit shifts: Shifts) {
   claim @follows(old self, old shifts, shifts)
 
   component = copy rule.directive.component
-  before = @near(component)
+  before = @contenders_under(component)
   at = @rules.find_where(other => rule.outranks(other)) else @rules.size
   @rules.insert(at, rule)
   proof other_components_are_ignored(old self, self, component)
-  shifts.add(component, Edit { before, after: @near(component) })
+  shifts.add(component, Edit { before, after: @contenders_under(component) })
 }
 
 // Makes one edit for each component that loses rules, however many it loses.
@@ -132,32 +129,32 @@ fn Group.remove_for(
 
   claim @follows(old self, old shifts, shifts)
 
-  before = @near(component)
+  before = @contenders_under(component)
   @rules.retain(rule => not (is_removed(rule) and rule.directive.component == component))
   proof other_components_are_ignored(old self, self, component)
-  shifts.add(component, Edit { before, after: @near(component) })
+  shifts.add(component, Edit { before, after: @contenders_under(component) })
 }
 
-// Leaves out the rules that can't decide for any site under a component, so that a change doesn't
-// go through them for each site. Those are the rules of unrelated components, and those that a
-// stronger one for the same component lasts as long as, such as an override that's been repeated.
-fn Group.near(self, component: Str) -> Group {
+// Returns the group without the rules that can't decide for any site under a component, so that a
+// change doesn't go through them for each site. Those are the rules of unrelated components, and
+// hidden repeats, which end no later than a stronger rule for the same component.
+fn Group.contenders_under(self, component: Str) -> Group {
   claim every site: Site {
     every is_enabled: Bool {
       if prefix_covers(component, site.component) { rise(self, result, site, is_enabled) == 0 }
     }
   }
 
-  var near = Group { rules: [] }, hidden_until = Map<Str, Moment>()
+  var contenders = Group { rules: [] }, hidden_until = Map<Str, Moment>()
   for at, rule in @rules {
-    invariant every kept in near.rules { @rules[..at].has(kept) }
+    invariant every kept in contenders.rules { @rules[..at].has(kept) }
     invariant every done in @rules[..at] {
-      if are_related(done.directive.component, component) { near.stands_in_for(done) }
+      if are_related(done.directive.component, component) { contenders.stands_in_for(done) }
     }
 
     invariant every name: Text {
       if hidden_until.get(name) is some(end) {
-        any kept in near.rules { kept.directive.component == name and end_of(kept) == end }
+        any kept in contenders.rules { kept.directive.component == name and end_of(kept) == end }
       }
     }
 
@@ -165,11 +162,11 @@ fn Group.near(self, component: Str) -> Group {
     if not are_related(own, component) { continue }
     if hidden_until.get(own) is some(end) and end_of(rule) <= end { continue }
     hidden_until[own] = end_of(rule)
-    near.rules.push(rule)
+    contenders.rules.push(rule)
   }
 
-  proof near_rules_are_enough(self, near, component)
-  near
+  proof contenders_are_enough(self, contenders, component)
+  contenders
 }
 
 // Only two such prefixes can cover the same site.
@@ -212,6 +209,11 @@ fn Group.tally(self, site: Site) -> Tally {
   Tally { enabling: Int(can_enable), disabling: Int(can_disable) }
 }
 
+// No Moment is outside these two, so every override has expired by the end of time.
+const end_of_time: Moment = Moment.epoch() + (1 << 59) * 1us
+const start_of_time: Moment = Moment.epoch() - (1 << 59) * 1us
+
+// When it stops applying. A standing directive is taken to last as long as time does.
 fn end_of(rule: Rule) -> Moment { rule.directive.expires else end_of_time }
 
 // These definitions are only used by claims.

@@ -100,7 +100,8 @@ pub fn Policy.remove_where(edit self, is_removed: pure fn(Rule) -> Bool) -> Chan
   @rules.retain(rule => not is_removed(rule))
   removed_limits = @limits.filter(rule => is_removed(rule))
   @limits.retain(rule => not is_removed(rule))
-  shifts = @lineup.remove_where(rule => rule.id != default_id and is_removed(rule))
+  var shifts = Shifts {}
+  @lineup.remove_where(rule => rule.id != default_id and is_removed(rule), edit shifts)
   Change { rules: removed, shifts, limits: removed_limits, is_removal: true }
 }
 
@@ -118,7 +119,9 @@ pub fn Policy.set_expiry(edit self, at: Size, expiry: Moment) -> Change {
   before = copy @rules[at]
   after = before.ending_at(expiry)
   @rules[at] = after
-  Change { rules: [before, after], shifts: @lineup.replace(after) }
+  var shifts = Shifts {}
+  @lineup.replace(after, edit shifts)
+  Change { rules: [before, after], shifts }
 }
 
 fn Rule.ending_at(self, expiry: Moment) -> Rule {

@@ -10,7 +10,7 @@ type Shifts { by_component: Map<Text, Shift> = Map() }
 // Most edits do the same to every site that they cover and that has the same level, so those are
 // added up once. The others have rules for longer components, and are worked out for each site.
 type Shift {
-  by_level: [Tally; 5] = [Tally { enabling: 0, disabling: 0 }; 5],
+  by_level: [Tally; Level.all.size] = [Tally { enabling: 0, disabling: 0 }; Level.all.size],
   uneven: List<Edit> = [],
 }
 

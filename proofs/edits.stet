@@ -17,15 +17,15 @@ proof fn other_components_are_ignored(from: Group, to: Group, component: Str) {
   }
 }
 
-proof fn near_rules_are_enough(all: Group, near: Group, component: Str) {
-  require every rule in near.rules { all.rules.has(rule) }
+proof fn contenders_are_enough(all: Group, contenders: Group, component: Str) {
+  require every rule in contenders.rules { all.rules.has(rule) }
   require every rule in all.rules {
-    if are_related(rule.directive.component, component) { near.stands_in_for(rule) }
+    if are_related(rule.directive.component, component) { contenders.stands_in_for(rule) }
   }
 
   claim every site: Site {
     every is_enabled: Bool {
-      if prefix_covers(component, site.component) { rise(all, near, site, is_enabled) == 0 }
+      if prefix_covers(component, site.component) { rise(all, contenders, site, is_enabled) == 0 }
     }
   } by {
     // Of two prefixes of the site's component, one starts with the other.
@@ -33,24 +33,24 @@ proof fn near_rules_are_enough(all: Group, near: Group, component: Str) {
       if rule.directive.covers(site.component) { are_related(rule.directive.component, component) }
     }
 
-    hidden_rules_do_not_count(all, near, site)
+    hidden_rules_do_not_count(all, contenders, site)
   }
 }
 
-proof fn hidden_rules_do_not_count(all: Group, near: Group, site: Site) {
-  require every rule in near.rules { all.rules.has(rule) }
+proof fn hidden_rules_do_not_count(all: Group, kept: Group, site: Site) {
+  require every rule in kept.rules { all.rules.has(rule) }
   require every rule in all.rules {
-    if rule.directive.covers(site.component) { near.stands_in_for(rule) }
+    if rule.directive.covers(site.component) { kept.stands_in_for(rule) }
   }
 
-  claim every is_enabled: Bool { rise(all, near, site, is_enabled) == 0 }
+  claim every is_enabled: Bool { rise(all, kept, site, is_enabled) == 0 }
 
   prove every rule in all.rules {
-    if all.is_exposed(rule, site) { near.rules.has(rule) and near.is_exposed(rule, site) }
+    if all.is_exposed(rule, site) { kept.rules.has(rule) and kept.is_exposed(rule, site) }
   }
 
-  prove every rule in near.rules {
-    if near.is_exposed(rule, site) { all.is_exposed(rule, site) }
+  prove every rule in kept.rules {
+    if kept.is_exposed(rule, site) { all.is_exposed(rule, site) }
   }
 }
 
