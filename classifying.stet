@@ -9,25 +9,19 @@ part of policy
 // `always` and `never` hold in every context, at every time and for any fields of the event.
 pub type Classification = always | never | conditional
 
-// How many of the lineup's groups can enable a site, how many can disable it, and how many limits
-// forbid it. The first two ignore the limits, so they're still right once those have gone.
-pub type Tally { enabling: Int, disabling: Int, forbidding: Int = 0 }
+// How many groups can enable a site, how many can disable it, and how many limits forbid it. Each
+// group and each limit adds its share without regard to the others, so any one can be taken out.
+pub type Tally { enabling: Int = 0, disabling: Int = 0, forbidding: Int = 0 }
 
 pub fn Policy.tally(self, site: Site) -> Tally {
   claim @has_tally(site, result)
 
-  Tally { ..@lineup.tally(site), forbidding: count_forbidding(@limits, site) }
-}
-
-fn Lineup.tally(self, site: Site) -> Tally {
-  claim result.enabling == @count(site, true) and result.disabling == @count(site, false)
-
-  var tally = Tally { enabling: 0, disabling: 0 }
-  for group in @groups { tally = tally.plus(group.tally(site)) }
+  var tally = Tally { forbidding: @limits.count(limit => limit.forbids(site)) }
+  for group in @lineup.groups { tally = tally.plus(group.tally(site)) }
   tally
 }
 
-pub fn Change.is_empty(self) -> Bool { @shifts.by_component.is_empty() and @limits.is_empty() }
+pub fn Change.is_empty(self) -> Bool { @shifts.by_component.is_empty() }
 
 // Returns a site's tally, given the one that it had before this change.
 pub fn Change.retally(self, site: Site, before: Tally) -> Tally {
@@ -35,28 +29,23 @@ pub fn Change.retally(self, site: Site, before: Tally) -> Tally {
     if policy.had_tally(site, before, self) { policy.has_tally(site, result) }
   }
 
-  var tally = @shifts.apply(site, before)
-  if not @limits.is_empty() { tally.forbidding += @forbidding_gain(site) }
-  tally
+  @shifts.apply(site, before)
 }
-
-fn Change.forbidding_gain(self, site: Site) -> Int {
-  count = count_forbidding(@limits, site)
-  if @is_removal { -count } else { count }
-}
-
-fn count_forbidding(limits: [Rule], site: Site) -> Int {
-  limits.count(limit => not limit.allows(site) and limit.directive.covers(site.component))
-}
-
-// These two add and subtract the tally of a group, which has no limits.
 
 fn Tally.plus(self, other: Tally) -> Tally {
-  Tally { ..self, enabling: @enabling + other.enabling, disabling: @disabling + other.disabling }
+  Tally {
+    enabling: @enabling + other.enabling,
+    disabling: @disabling + other.disabling,
+    forbidding: @forbidding + other.forbidding,
+  }
 }
 
 fn Tally.minus(self, other: Tally) -> Tally {
-  Tally { ..self, enabling: @enabling - other.enabling, disabling: @disabling - other.disabling }
+  Tally {
+    enabling: @enabling - other.enabling,
+    disabling: @disabling - other.disabling,
+    forbidding: @forbidding - other.forbidding,
+  }
 }
 
 pub fn Tally.classification(self) -> Classification {
@@ -66,23 +55,38 @@ pub fn Tally.classification(self) -> Classification {
 
 // These definitions are only used by claims.
 
-pub spec fn Policy.has_tally(self, site: Site, tally: Tally) -> Bool {
-  tally.enabling == @lineup.count(site, true)
-    and tally.disabling == @lineup.count(site, false)
-    and tally.forbidding == count_forbidding(@limits, site)
+// The three things that a Tally counts.
+spec type Effect = enabling | disabling | forbidding
+
+spec fn Tally.count(self, effect: Effect) -> Int {
+  match effect {
+    :enabling => @enabling
+    :disabling => @disabling
+    :forbidding => @forbidding
+  }
 }
 
-// Whether the change leads from this tally to the site's present one.
+// What a site's Tally should have.
+spec fn Policy.count(self, site: Site, effect: Effect) -> Int {
+  @lineup.count(site, effect)
+    + @limits.count(limit => effect is :forbidding and limit.forbids(site))
+}
+
+pub spec fn Policy.has_tally(self, site: Site, tally: Tally) -> Bool {
+  every effect: Effect { tally.count(effect) == @count(site, effect) }
+}
+
+// Whether the change turns this tally into the site's present one.
 pub spec fn Policy.had_tally(self, site: Site, tally: Tally, change: Change) -> Bool {
-  tally.enabling + change.shifts.gain(site, true) == @lineup.count(site, true)
-    and tally.disabling + change.shifts.gain(site, false) == @lineup.count(site, false)
-    and tally.forbidding + change.forbidding_gain(site) == count_forbidding(@limits, site)
+  every effect: Effect {
+    tally.count(effect) + change.shifts.gain(site, effect) == @count(site, effect)
+  }
 }
 
 pub spec fn Policy.follows(self, before: Policy, change: Change) -> Bool {
   every site: Site {
-    every tally: Tally {
-      if before.has_tally(site, tally) { @had_tally(site, tally, change) }
+    every effect: Effect {
+      @count(site, effect) - before.count(site, effect) == change.shifts.gain(site, effect)
     }
   }
 }

@@ -140,8 +140,10 @@ fn Group.remove_for(
 // hidden repeats, which end no later than a stronger rule for the same component.
 fn Group.contenders_under(self, component: Str) -> Group {
   claim every site: Site {
-    every is_enabled: Bool {
-      if prefix_covers(component, site.component) { rise(self, result, site, is_enabled) == 0 }
+    every effect: Effect {
+      if prefix_covers(component, site.component) {
+        result.count(site, effect) == @count(site, effect)
+      }
     }
   }
 
@@ -176,8 +178,7 @@ fn are_related(a: Str, b: Str) -> Bool {
 
 // Counts 1 for each answer that's given by a rule that isn't hidden from the site.
 fn Group.tally(self, site: Site) -> Tally {
-  claim result.enabling == Int(@has_exposed(site, true))
-  claim result.disabling == Int(@has_exposed(site, false))
+  claim every effect: Effect { result.count(effect) == @count(site, effect) }
 
   var can_enable = false, can_disable = false
 
@@ -226,16 +227,24 @@ spec fn Lineup.has_exposed(self, site: Site, is_enabled: Bool) -> Bool {
   any group in @groups { group.has_exposed(site, is_enabled) }
 }
 
-spec fn Lineup.count(self, site: Site, is_enabled: Bool) -> Int {
-  @groups.count(group => group.has_exposed(site, is_enabled))
+spec fn Lineup.count(self, site: Site, effect: Effect) -> Int {
+  @groups.sum(group => group.count(site, effect))
+}
+
+spec fn Group.count(self, site: Site, effect: Effect) -> Int {
+  match effect {
+    :enabling => Int(@has_exposed(site, true))
+    :disabling => Int(@has_exposed(site, false))
+    :forbidding => 0
+  }
 }
 
 // Whether what was added to the shifts accounts for all that has changed in each site's tally.
 spec fn Lineup.follows(self, before: Lineup, from: Shifts, to: Shifts) -> Bool {
   every site: Site {
-    every is_enabled: Bool {
-      @count(site, is_enabled) - before.count(site, is_enabled)
-        == to.gain(site, is_enabled) - from.gain(site, is_enabled)
+    every effect: Effect {
+      @count(site, effect) - before.count(site, effect)
+        == to.gain(site, effect) - from.gain(site, effect)
     }
   }
 }
@@ -243,15 +252,11 @@ spec fn Lineup.follows(self, before: Lineup, from: Shifts, to: Shifts) -> Bool {
 // The same, for one group's part in each tally.
 spec fn Group.follows(self, before: Group, from: Shifts, to: Shifts) -> Bool {
   every site: Site {
-    every is_enabled: Bool {
-      rise(before, self, site, is_enabled)
-        == to.gain(site, is_enabled) - from.gain(site, is_enabled)
+    every effect: Effect {
+      @count(site, effect) - before.count(site, effect)
+        == to.gain(site, effect) - from.gain(site, effect)
     }
   }
-}
-
-spec fn rise(from: Group, to: Group, site: Site, is_enabled: Bool) -> Int {
-  Int(to.has_exposed(site, is_enabled)) - Int(from.has_exposed(site, is_enabled))
 }
 
 // Whether the group has the rule, or one that hides it from every site.

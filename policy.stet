@@ -59,15 +59,8 @@ fn default_rule(level: Verbosity) -> Rule {
   Rule { id: default_id, directive: Directive { level } }
 }
 
-// The rules that were added or removed, what that did to the lineup, and which of them are limits.
-// A rule whose expiry was changed is here twice, as it was and as it is.
-pub type Change {
-  pub readonly rules: List<Rule>,
-  shifts: Shifts = Shifts {},
-  limits: List<Rule> = [],
-  is_removal: Bool = false,
-}
-  claim every limit in @limits { @rules.has(limit) }
+// The rules that were added or removed, and what that did to the sites' tallies.
+pub type Change { pub readonly rules: List<Rule>, shifts: Shifts }
 
 pub fn Policy.add(edit self, take directive: Directive) -> Change {
   claim result.rules == [Rule { id: DirectiveId(old @next_id), directive: old directive }]
@@ -79,14 +72,15 @@ pub fn Policy.add(edit self, take directive: Directive) -> Change {
   rule = Rule { id: DirectiveId(@next_id), directive }
   @next_id += 1
   @rules.push(rule)
+  var shifts = Shifts {}
   if rule.directive.is_limit {
     @limits.push(rule)
-    Change { rules: [rule], limits: [rule] }
+    shifts.add_limit(rule, 1)
   } else {
-    var shifts = Shifts {}
     @lineup.add(rule, edit shifts)
-    Change { rules: [rule], shifts }
   }
+
+  Change { rules: [rule], shifts }
 }
 
 // Removes the rules that pass a test.
@@ -98,11 +92,22 @@ pub fn Policy.remove_where(edit self, is_removed: pure fn(Rule) -> Bool) -> Chan
 
   removed = @rules.filter(rule => is_removed(rule))
   @rules.retain(rule => not is_removed(rule))
-  removed_limits = @limits.filter(rule => is_removed(rule))
-  @limits.retain(rule => not is_removed(rule))
   var shifts = Shifts {}
+  for at, limit in @limits {
+    invariant every site: Site {
+      every effect: Effect {
+        shifts.gain(site, effect) == -@limits[..at].count(
+          done => is_removed(done) and effect is :forbidding and done.forbids(site)
+        )
+      }
+    }
+
+    if is_removed(limit) { shifts.add_limit(limit, -1) }
+  }
+
+  @limits.retain(rule => not is_removed(rule))
   @lineup.remove_where(rule => rule.id != default_id and is_removed(rule), edit shifts)
-  Change { rules: removed, shifts, limits: removed_limits, is_removal: true }
+  Change { rules: removed, shifts }
 }
 
 // Gives an override another expiry. It keeps its id and its place, and so its rank.
@@ -161,7 +166,12 @@ pub fn Policy.decide(
 
 pub fn Rule.allows(self, site: Site) -> Bool { @directive.level.allows(site.level) }
 
-// Whether it has a say about a site's event. A limit only does if it disables it.
+// Whether this limit disables a site's events.
+fn Rule.forbids(self, site: Site) -> Bool {
+  not @allows(site) and @directive.covers(site.component)
+}
+
+// Whether it has a say about a site's event. A limit only does if it forbids it.
 pub fn Rule.applies(
   self,
   site: Site,
@@ -176,8 +186,9 @@ pub fn Rule.applies(
       @directive.applies(site.component, operations, now, event_fields)
     }
 
+  // Most rules fail the first test, so asking `is_limit` first would slow a check by up to a tenth.
   @directive.applies(site.component, operations, now, event_fields)
-    and not (@directive.is_limit and @allows(site))
+    and (not @directive.is_limit or @forbids(site))
 }
 
 // A limit outranks any other directive. Of two with the same rank, the newer one wins.

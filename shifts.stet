@@ -10,7 +10,7 @@ type Shifts { by_component: Map<Text, Shift> = Map() }
 // Most edits do the same to every site that they cover and that has the same level, so those are
 // added up once. The others have rules for longer components, and are worked out for each site.
 type Shift {
-  by_level: [Tally; Level.all.size] = [Tally { enabling: 0, disabling: 0 }; Level.all.size],
+  by_level: [Tally; Level.all.size] = [Tally {}; Level.all.size],
   uneven: List<Edit> = [],
 }
 
@@ -20,13 +20,9 @@ type Edit { before: Group, after: Group }
 
 fn Shifts.add(edit self, component: Str, take one: Edit) {
   claim every site: Site {
-    every is_enabled: Bool {
-      @gain(site, is_enabled) - (old self).gain(site, is_enabled)
-        == if prefix_covers(component, site.component) {
-          (old one).gain(site, is_enabled)
-        } else {
-          0
-        }
+    every effect: Effect {
+      @gain(site, effect) - (old self).gain(site, effect)
+        == if prefix_covers(component, site.component) { (old one).gain(site, effect) } else { 0 }
     }
   }
 
@@ -35,10 +31,9 @@ fn Shifts.add(edit self, component: Str, take one: Edit) {
 
 fn Shift.add(edit self, component: Str, take one: Edit) {
   claim every site: Site {
-    every is_enabled: Bool {
+    every effect: Effect {
       if prefix_covers(component, site.component) {
-        @gain(site, is_enabled)
-          == (old self).gain(site, is_enabled) + (old one).gain(site, is_enabled)
+        @gain(site, effect) == (old self).gain(site, effect) + (old one).gain(site, effect)
       }
     }
   }
@@ -51,18 +46,42 @@ fn Shift.add(edit self, component: Str, take one: Edit) {
   proof even_edit_needs_one_sample(one, component)
   for at, level in Level.all {
     invariant every other: Level {
-      if Int(other) < at {
-        one.leads(
-          Site { component, level: other },
-          (old @by_level)[Int(other)],
-          @by_level[Int(other)],
-        )
-      } else {
-        @by_level[Int(other)] == (old @by_level)[Int(other)]
+      every effect: Effect {
+        @by_level[Int(other)].count(effect) - (old @by_level)[Int(other)].count(effect)
+          == if Int(other) < at { one.gain(Site { component, level: other }, effect) } else { 0 }
       }
     }
 
     @by_level[at] = one.apply(Site { component, level }, @by_level[at])
+  }
+}
+
+// Records that a limit was added, if `sign` is 1, or removed, if it's -1.
+fn Shifts.add_limit(edit self, limit: Rule, sign: Int) {
+  claim every site: Site {
+    every effect: Effect {
+      @gain(site, effect) - (old self).gain(site, effect)
+        == if effect is :forbidding and limit.forbids(site) { sign } else { 0 }
+    }
+  }
+
+  @by_component.get_or_insert(limit.directive.component, Shift {}).add_limit(limit, sign)
+}
+
+fn Shift.add_limit(edit self, limit: Rule, sign: Int) {
+  claim every site: Site {
+    every effect: Effect {
+      if limit.directive.covers(site.component) {
+        @gain(site, effect) - (old self).gain(site, effect)
+          == if effect is :forbidding and limit.forbids(site) { sign } else { 0 }
+      }
+    }
+  }
+
+  for at, level in Level.all {
+    if limit.forbids(Site { component: limit.directive.component, level }) {
+      @by_level[at].forbidding += sign
+    }
   }
 }
 
@@ -71,9 +90,9 @@ fn Group.goes_beyond(self, component: Str) -> Bool {
 }
 
 fn Shifts.apply(self, site: Site, before: Tally) -> Tally {
-  claim result.enabling == before.enabling + @gain(site, true)
-  claim result.disabling == before.disabling + @gain(site, false)
-  claim result.forbidding == before.forbidding
+  claim every effect: Effect {
+    result.count(effect) == before.count(effect) + @gain(site, effect)
+  }
 
   // Among many components, it's quicker to look up each prefix of the site's.
   if @by_component.size > site.component.size { return @apply_by_prefix(site, before) }
@@ -86,14 +105,15 @@ fn Shifts.apply(self, site: Site, before: Tally) -> Tally {
 }
 
 fn Shifts.apply_by_prefix(self, site: Site, before: Tally) -> Tally {
-  claim result.enabling == before.enabling + @gain(site, true)
-  claim result.disabling == before.disabling + @gain(site, false)
-  claim result.forbidding == before.forbidding
+  claim every effect: Effect {
+    result.count(effect) == before.count(effect) + @gain(site, effect)
+  }
 
   var tally = before
   for end in 0..site.component.size + 1 {
-    invariant tally.enabling == before.enabling + @gain_below(end, site, true)
-    invariant tally.disabling == before.disabling + @gain_below(end, site, false)
+    invariant every effect: Effect {
+      tally.count(effect) == before.count(effect) + @gain_below(end, site, effect)
+    }
 
     proof one_more_prefix(self, site, end)
     if not is_between_parts(site.component, end) { continue }
@@ -104,9 +124,9 @@ fn Shifts.apply_by_prefix(self, site: Site, before: Tally) -> Tally {
 }
 
 fn Shift.apply(self, site: Site, before: Tally) -> Tally {
-  claim result.enabling == before.enabling + @gain(site, true)
-  claim result.disabling == before.disabling + @gain(site, false)
-  claim result.forbidding == before.forbidding
+  claim every effect: Effect {
+    result.count(effect) == before.count(effect) + @gain(site, effect)
+  }
 
   var tally = before.plus(@by_level[Int(site.level)])
   for one in @uneven { tally = one.apply(site, tally) }
@@ -114,33 +134,27 @@ fn Shift.apply(self, site: Site, before: Tally) -> Tally {
 }
 
 fn Edit.apply(self, site: Site, before: Tally) -> Tally {
-  claim @leads(site, before, result)
+  claim every effect: Effect {
+    result.count(effect) == before.count(effect) + @gain(site, effect)
+  }
 
   before.plus(@after.tally(site)).minus(@before.tally(site))
 }
 
-// These definitions are only used by claims. A gain is how many more groups can give this answer.
+// These definitions are only used by claims. A gain is what's added to one count of a tally.
 
-spec fn Shifts.gain(self, site: Site, is_enabled: Bool) -> Int {
+spec fn Shifts.gain(self, site: Site, effect: Effect) -> Int {
   @by_component.entry_list().sum(entry => if prefix_covers(entry.key, site.component) {
-    entry.value.gain(site, is_enabled)
+    entry.value.gain(site, effect)
   } else {
     0
   })
 }
 
-spec fn Shift.gain(self, site: Site, is_enabled: Bool) -> Int {
-  even = @by_level[Int(site.level)]
-  (if is_enabled { even.enabling } else { even.disabling })
-    + @uneven.sum(one => one.gain(site, is_enabled))
+spec fn Shift.gain(self, site: Site, effect: Effect) -> Int {
+  @by_level[Int(site.level)].count(effect) + @uneven.sum(one => one.gain(site, effect))
 }
 
-spec fn Edit.gain(self, site: Site, is_enabled: Bool) -> Int {
-  rise(@before, @after, site, is_enabled)
-}
-
-spec fn Edit.leads(self, site: Site, from: Tally, to: Tally) -> Bool {
-  to.enabling == from.enabling + @gain(site, true)
-    and to.disabling == from.disabling + @gain(site, false)
-    and to.forbidding == from.forbidding
+spec fn Edit.gain(self, site: Site, effect: Effect) -> Int {
+  @after.count(site, effect) - @before.count(site, effect)
 }

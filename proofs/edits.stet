@@ -9,8 +9,8 @@ proof fn other_components_are_ignored(from: Group, to: Group, component: Str) {
   }
 
   claim every site: Site {
-    every is_enabled: Bool {
-      prefix_covers(component, site.component) or rise(from, to, site, is_enabled) == 0
+    every effect: Effect {
+      prefix_covers(component, site.component) or from.count(site, effect) == to.count(site, effect)
     }
   } by {
     if not prefix_covers(component, site.component) { only_covering_rules_count(from, to, site) }
@@ -24,8 +24,10 @@ proof fn contenders_are_enough(all: Group, contenders: Group, component: Str) {
   }
 
   claim every site: Site {
-    every is_enabled: Bool {
-      if prefix_covers(component, site.component) { rise(all, contenders, site, is_enabled) == 0 }
+    every effect: Effect {
+      if prefix_covers(component, site.component) {
+        all.count(site, effect) == contenders.count(site, effect)
+      }
     }
   } by {
     // Of two prefixes of the site's component, one starts with the other.
@@ -43,7 +45,7 @@ proof fn hidden_rules_do_not_count(all: Group, kept: Group, site: Site) {
     if rule.directive.covers(site.component) { kept.stands_in_for(rule) }
   }
 
-  claim every is_enabled: Bool { rise(all, kept, site, is_enabled) == 0 }
+  claim every effect: Effect { all.count(site, effect) == kept.count(site, effect) }
 
   prove every rule in all.rules {
     if all.is_exposed(rule, site) { kept.rules.has(rule) and kept.is_exposed(rule, site) }
@@ -59,9 +61,7 @@ proof fn covered_sites_are_alike(group: Group, sample: Site, site: Site) {
   require not group.goes_beyond(sample.component)
   require prefix_covers(sample.component, site.component) and sample.level == site.level
 
-  claim every is_enabled: Bool {
-    group.has_exposed(site, is_enabled) == group.has_exposed(sample, is_enabled)
-  }
+  claim every effect: Effect { group.count(site, effect) == group.count(sample, effect) }
 
   prove every rule in group.rules {
     rule.directive.covers(site.component) == rule.directive.covers(sample.component)
@@ -72,9 +72,9 @@ proof fn even_edit_needs_one_sample(one: Edit, component: Text) {
   require not one.before.goes_beyond(component) and not one.after.goes_beyond(component)
 
   claim every site: Site {
-    every is_enabled: Bool {
+    every effect: Effect {
       if prefix_covers(component, site.component) {
-        one.gain(site, is_enabled) == one.gain(Site { component, level: site.level }, is_enabled)
+        one.gain(site, effect) == one.gain(Site { component, level: site.level }, effect)
       }
     }
   } by {
@@ -87,11 +87,11 @@ proof fn even_edit_needs_one_sample(one: Edit, component: Text) {
 proof fn one_more_prefix(shifts: Shifts, site: Site, end: Size) {
   require end <= site.component.size
 
-  claim every is_enabled: Bool {
-    shifts.gain_below(end + 1, site, is_enabled) - shifts.gain_below(end, site, is_enabled)
+  claim every effect: Effect {
+    shifts.gain_below(end + 1, site, effect) - shifts.gain_below(end, site, effect)
       == if is_between_parts(site.component, end)
           and shifts.by_component.get(site.component[..end]) is some(shift) {
-            shift.gain(site, is_enabled)
+            shift.gain(site, effect)
           } else {
             0
           }
@@ -99,10 +99,10 @@ proof fn one_more_prefix(shifts: Shifts, site: Site, end: Size) {
 }
 
 // The gain from the components that are shorter than `size`.
-spec fn Shifts.gain_below(self, size: Int, site: Site, is_enabled: Bool) -> Int {
+spec fn Shifts.gain_below(self, size: Int, site: Site, effect: Effect) -> Int {
   @by_component.entry_list()
     .sum(entry => if entry.key.size < size and prefix_covers(entry.key, site.component) {
-      entry.value.gain(site, is_enabled)
+      entry.value.gain(site, effect)
     } else {
       0
     })
@@ -113,7 +113,7 @@ proof fn only_covering_rules_count(a: Group, b: Group, site: Site) {
     if rule.directive.covers(site.component) { a.rules.has(rule) == b.rules.has(rule) }
   }
 
-  claim every is_enabled: Bool { rise(a, b, site, is_enabled) == 0 }
+  claim every effect: Effect { a.count(site, effect) == b.count(site, effect) }
 
   prove every rule in a.rules {
     if a.is_exposed(rule, site) { b.rules.has(rule) and b.is_exposed(rule, site) }

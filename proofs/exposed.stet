@@ -19,9 +19,7 @@ pub proof fn tally_classifies(policy: Policy, site: Site, tally: Tally) {
 
 // Whether no limit forbids the site.
 spec fn is_free(policy: Policy, site: Site) -> Bool {
-  every limit in policy.limits {
-    limit.allows(site) or not limit.directive.covers(site.component)
-  }
+  every limit in policy.limits { not limit.forbids(site) }
 }
 
 proof fn limit_decides(policy: Policy, site: Site) {
