@@ -21,17 +21,6 @@ pub fn Policy.tally(self, site: Site) -> Tally {
   tally
 }
 
-pub fn Change.is_empty(self) -> Bool { @shifts.by_component.is_empty() }
-
-// Returns a site's tally, given the one that it had before this change.
-pub fn Change.retally(self, site: Site, before: Tally) -> Tally {
-  claim every policy: Policy {
-    if policy.had_tally(site, before, self) { policy.has_tally(site, result) }
-  }
-
-  @shifts.apply(site, before)
-}
-
 fn Tally.plus(self, other: Tally) -> Tally {
   Tally {
     enabling: @enabling + other.enabling,
@@ -68,27 +57,15 @@ spec fn Tally.count(self, effect: Effect) -> Int {
 
 // What a site's Tally should have.
 spec fn Policy.count(self, site: Site, effect: Effect) -> Int {
-  @lineup.count(site, effect)
-    + @limits.count(limit => effect is :forbidding and limit.forbids(site))
+  @lineup.count(site, effect) + count_limits(@limits, site, effect)
+}
+
+spec fn count_limits(limits: [Rule], site: Site, effect: Effect) -> Int {
+  limits.count(limit => effect is :forbidding and limit.forbids(site))
 }
 
 pub spec fn Policy.has_tally(self, site: Site, tally: Tally) -> Bool {
   every effect: Effect { tally.count(effect) == @count(site, effect) }
-}
-
-// Whether the change turns this tally into the site's present one.
-pub spec fn Policy.had_tally(self, site: Site, tally: Tally, change: Change) -> Bool {
-  every effect: Effect {
-    tally.count(effect) + change.shifts.gain(site, effect) == @count(site, effect)
-  }
-}
-
-pub spec fn Policy.follows(self, before: Policy, change: Change) -> Bool {
-  every site: Site {
-    every effect: Effect {
-      @count(site, effect) - before.count(site, effect) == change.shifts.gain(site, effect)
-    }
-  }
 }
 
 // Whether the full check gives this answer in every context, at every time and for any fields.

@@ -21,17 +21,17 @@ type Lineup { groups: List<Group> }
     every earlier in 0..later { group.is_apart_from(@groups[earlier]) }
   }
 
-fn Lineup.add(edit self, take rule: Rule, edit shifts: Shifts) {
+fn Lineup.add(edit self, take rule: Rule, edit change: Change) {
   proved require every other: Rule {
     if @has(other) { other.id != rule.id }
   }
 
   claim every other: Rule { @has(other) == ((old self).has(other) or other == old rule) }
-  claim @follows(old self, old shifts, shifts)
+  claim @has_recorded(old self, old change, change)
 
   at = @groups.find_where(group => group.has_scope_of(rule)) else @groups.size
   if at == @groups.size { @groups.push(Group { rules: [] }) }
-  @groups[at].add(rule, edit shifts)
+  @groups[at].add(rule, edit change)
 
   // No other group has this scope. Without this the search is long.
   prove every index, group in @groups {
@@ -39,15 +39,15 @@ fn Lineup.add(edit self, take rule: Rule, edit shifts: Shifts) {
   }
 }
 
-fn Lineup.remove_where(edit self, is_removed: pure fn(Rule) -> Bool, edit shifts: Shifts) {
+fn Lineup.remove_where(edit self, is_removed: pure fn(Rule) -> Bool, edit change: Change) {
   claim every rule: Rule {
     @has(rule) == ((old self).has(rule) and not is_removed(rule))
   }
 
-  claim @follows(old self, old shifts, shifts)
+  claim @has_recorded(old self, old change, change)
 
   for at in 0..@groups.size {
-    invariant @groups.size == old @groups.size and @follows(old self, old shifts, shifts)
+    invariant @groups.size == old @groups.size and @has_recorded(old self, old change, change)
     invariant every index, group in @groups {
       every rule: Rule {
         group.rules.has(rule)
@@ -55,22 +55,22 @@ fn Lineup.remove_where(edit self, is_removed: pure fn(Rule) -> Bool, edit shifts
       }
     }
 
-    @groups[at].remove_where(is_removed, edit shifts)
+    @groups[at].remove_where(is_removed, edit change)
   }
 
   @groups.retain(group => not group.rules.is_empty())
 }
 
 // Puts a rule in place of the one with its id.
-fn Lineup.replace(edit self, rule: Rule, edit shifts: Shifts) {
+fn Lineup.replace(edit self, rule: Rule, edit change: Change) {
   claim every other: Rule {
     @has(other) == (other == rule or ((old self).has(other) and other.id != rule.id))
   }
 
-  claim @follows(old self, old shifts, shifts)
+  claim @has_recorded(old self, old change, change)
 
-  @remove_where(other => other.id == rule.id, edit shifts)
-  @add(rule, edit shifts)
+  @remove_where(other => other.id == rule.id, edit change)
+  @add(rule, edit change)
 }
 
 fn Group.has_scope_of(self, rule: Rule) -> Bool {
@@ -82,7 +82,7 @@ fn Group.has_scope_of(self, rule: Rule) -> Bool {
   @rules.first() is some(first) and first.directive.has_same_scope(rule.directive)
 }
 
-fn Group.add(edit self, take rule: Rule, edit shifts: Shifts) {
+fn Group.add(edit self, take rule: Rule, edit change: Change) {
   proved require every other in @rules {
     other.id != rule.id and same_scope(other.directive, rule.directive)
   }
@@ -91,30 +91,30 @@ fn Group.add(edit self, take rule: Rule, edit shifts: Shifts) {
     @rules.has(other) == ((old @rules).has(other) or other == old rule)
   }
 
-  claim @follows(old self, old shifts, shifts)
+  claim @has_recorded(old self, old change, change)
 
   component = copy rule.directive.component
   before = @contenders_under(component)
   at = @rules.find_where(other => rule.outranks(other)) else @rules.size
   @rules.insert(at, rule)
   proof other_components_are_ignored(old self, self, component)
-  shifts.add(component, Edit { before, after: @contenders_under(component) })
+  change.record_group(component, GroupChange { before, after: @contenders_under(component) })
 }
 
-// Makes one edit for each component that loses rules, however many it loses.
-fn Group.remove_where(edit self, is_removed: pure fn(Rule) -> Bool, edit shifts: Shifts) {
+// Records one GroupChange for each component that loses rules, however many it loses.
+fn Group.remove_where(edit self, is_removed: pure fn(Rule) -> Bool, edit change: Change) {
   claim every rule: Rule {
     @rules.has(rule) == ((old @rules).has(rule) and not is_removed(rule))
   }
 
-  claim @follows(old self, old shifts, shifts)
+  claim @has_recorded(old self, old change, change)
   claim terminates
 
   while @rules.first_where(rule => is_removed(rule)) is some(first) {
     decreases @rules.size
 
     component = copy first.directive.component
-    @remove_for(component, is_removed, edit shifts)
+    @remove_for(component, is_removed, edit change)
   }
 }
 
@@ -122,17 +122,17 @@ fn Group.remove_for(
   edit self,
   component: Str,
   is_removed: pure fn(Rule) -> Bool,
-  edit shifts: Shifts,
+  edit change: Change,
 ) {
   claim @rules
     == (old @rules).filter(rule => not (is_removed(rule) and rule.directive.component == component))
 
-  claim @follows(old self, old shifts, shifts)
+  claim @has_recorded(old self, old change, change)
 
   before = @contenders_under(component)
   @rules.retain(rule => not (is_removed(rule) and rule.directive.component == component))
   proof other_components_are_ignored(old self, self, component)
-  shifts.add(component, Edit { before, after: @contenders_under(component) })
+  change.record_group(component, GroupChange { before, after: @contenders_under(component) })
 }
 
 // Returns the group without the rules that can't decide for any site under a component, so that a
@@ -236,26 +236,6 @@ spec fn Group.count(self, site: Site, effect: Effect) -> Int {
     :enabling => Int(@has_exposed(site, true))
     :disabling => Int(@has_exposed(site, false))
     :forbidding => 0
-  }
-}
-
-// Whether what was added to the shifts accounts for all that has changed in each site's tally.
-spec fn Lineup.follows(self, before: Lineup, from: Shifts, to: Shifts) -> Bool {
-  every site: Site {
-    every effect: Effect {
-      @count(site, effect) - before.count(site, effect)
-        == to.gain(site, effect) - from.gain(site, effect)
-    }
-  }
-}
-
-// The same, for one group's part in each tally.
-spec fn Group.follows(self, before: Group, from: Shifts, to: Shifts) -> Bool {
-  every site: Site {
-    every effect: Effect {
-      @count(site, effect) - before.count(site, effect)
-        == to.gain(site, effect) - from.gain(site, effect)
-    }
   }
 }
 

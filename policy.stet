@@ -1,6 +1,6 @@
 // A set of directives, and what they decide together. Nothing here is cached.
 
-part classifying, lineup, shifts, proofs/edits, proofs/exposed
+part change, classifying, lineup, proofs/change, proofs/exposed
 
 import ./context { Context, Field, Operation }
 import ./directive {
@@ -59,59 +59,63 @@ fn default_rule(level: Verbosity) -> Rule {
   Rule { id: default_id, directive: Directive { level } }
 }
 
-// The rules that were added or removed, and what that did to the sites' tallies.
-pub type Change { pub readonly rules: List<Rule>, shifts: Shifts }
-
-pub fn Policy.add(edit self, take directive: Directive) -> Change {
-  claim result.rules == [Rule { id: DirectiveId(old @next_id), directive: old directive }]
-  claim @rules == old @rules + result.rules
-  claim every rule in old @rules { rule.id < result.rules[0].id }
+// This and the next two record in `change` what they do to the sites' tallies.
+pub fn Policy.add(edit self, take directive: Directive, edit change: Change) -> DirectiveId {
+  claim result == DirectiveId(old @next_id)
+  claim @rules == old @rules + [Rule { id: result, directive: old directive }]
+  claim every rule in old @rules { rule.id < result }
   claim @default_level == old @default_level
-  claim @follows(old self, result)
+  claim @has_recorded(old self, old change, change)
 
-  rule = Rule { id: DirectiveId(@next_id), directive }
+  id = DirectiveId(@next_id)
+  rule = Rule { id, directive }
   @next_id += 1
   @rules.push(rule)
-  var shifts = Shifts {}
   if rule.directive.is_limit {
+    change.record_limit(rule, 1)
     @limits.push(rule)
-    shifts.add_limit(rule, 1)
   } else {
-    @lineup.add(rule, edit shifts)
+    @lineup.add(rule, edit change)
   }
 
-  Change { rules: [rule], shifts }
+  id
 }
 
-// Removes the rules that pass a test.
-pub fn Policy.remove_where(edit self, is_removed: pure fn(Rule) -> Bool) -> Change {
-  claim result.rules == (old @rules).filter(rule => is_removed(rule))
+// Removes the rules that pass a test, and returns them.
+pub fn Policy.remove_where(
+  edit self,
+  is_removed: pure fn(Rule) -> Bool,
+  edit change: Change,
+) -> List<Rule> {
+  claim result == (old @rules).filter(rule => is_removed(rule))
   claim @rules == (old @rules).filter(rule => not is_removed(rule))
   claim @default_level == old @default_level
-  claim @follows(old self, result)
+  claim @has_recorded(old self, old change, change)
 
   removed = @rules.filter(rule => is_removed(rule))
   @rules.retain(rule => not is_removed(rule))
-  var shifts = Shifts {}
-  for at, limit in @limits {
+  remove_limits(edit @limits, is_removed, edit change)
+  @lineup.remove_where(rule => rule.id != default_id and is_removed(rule), edit change)
+  removed
+}
+
+fn remove_limits(edit limits: List<Rule>, is_removed: pure fn(Rule) -> Bool, edit change: Change) {
+  for at, limit in limits {
     invariant every site: Site {
       every effect: Effect {
-        shifts.gain(site, effect) == -@limits[..at].count(
-          done => is_removed(done) and effect is :forbidding and done.forbids(site)
-        )
+        (old change).gain(site, effect) - change.gain(site, effect)
+          == count_limits(limits[..at].filter(done => is_removed(done)), site, effect)
       }
     }
 
-    if is_removed(limit) { shifts.add_limit(limit, -1) }
+    if is_removed(limit) { change.record_limit(limit, -1) }
   }
 
-  @limits.retain(rule => not is_removed(rule))
-  @lineup.remove_where(rule => rule.id != default_id and is_removed(rule), edit shifts)
-  Change { rules: removed, shifts }
+  limits.retain(limit => not is_removed(limit))
 }
 
 // Gives an override another expiry. It keeps its id and its place, and so its rank.
-pub fn Policy.set_expiry(edit self, at: Size, expiry: Moment) -> Change {
+pub fn Policy.set_expiry(edit self, at: Size, expiry: Moment, edit change: Change) {
   proved require at < @rules.size and @rules[at].directive.expires is not none
 
   claim @rules.size == old @rules.size and every index, rule in old @rules {
@@ -119,14 +123,10 @@ pub fn Policy.set_expiry(edit self, at: Size, expiry: Moment) -> Change {
   }
 
   claim @default_level == old @default_level
-  claim @follows(old self, result)
+  claim @has_recorded(old self, old change, change)
 
-  before = copy @rules[at]
-  after = before.ending_at(expiry)
-  @rules[at] = after
-  var shifts = Shifts {}
-  @lineup.replace(after, edit shifts)
-  Change { rules: [before, after], shifts }
+  @rules[at] = @rules[at].ending_at(expiry)
+  @lineup.replace(@rules[at], edit change)
 }
 
 fn Rule.ending_at(self, expiry: Moment) -> Rule {

@@ -6,8 +6,8 @@ const acme: Field = ("customer", "acme")
 const europe: Field = ("region", "eu")
 
 fn policy_of(directives: [Directive]) -> Policy {
-  var policy = Policy.new(:warn)
-  for directive in directives { _ = policy.add(directive) }
+  var policy = Policy.new(:warn), change = Change.new()
+  for directive in directives { _ = policy.add(directive, edit change) }
   policy
 }
 
@@ -88,14 +88,14 @@ test "overrides uncover one another as they expire" {
 }
 
 test "a removed directive's id isn't used again" {
-  var policy = policy_of([Directive { level: :info }])
-  expect policy.remove_where(rule => rule.id == DirectiveId(1)).rules.size == 1
-  expect policy.add(Directive { level: :info }).rules[0].id == DirectiveId(2)
+  var policy = policy_of([Directive { level: :info }]), change = Change.new()
+  expect policy.remove_where(rule => rule.id == DirectiveId(1), edit change).size == 1
+  expect policy.add(Directive { level: :info }, edit change) == DirectiveId(2)
 }
 
 test "the default can't be removed" {
-  var policy = policy_of([Directive { level: :off }])
-  expect policy.remove_where(_ => true).rules.size == 1
+  var policy = policy_of([Directive { level: :off }]), change = Change.new()
+  expect policy.remove_where(_ => true, edit change).size == 1
   expect policy.classify(Site { component: "db", level: :warn }) == :always
 }
 
@@ -181,7 +181,8 @@ test "a directive isn't hidden by one that asks for more or less, or by an overr
 
 test "removing a directive uncovers the one that it hid" {
   var policy = policy_of([debug_for_acme, Directive { ..debug_for_acme, level: :info }])
-  _ = policy.remove_where(rule => rule.id == DirectiveId(2))
+  var change = Change.new()
+  _ = policy.remove_where(rule => rule.id == DirectiveId(2), edit change)
   expect policy.classify(Site { component: "db", level: :debug }) == :conditional
 }
 

@@ -92,9 +92,10 @@ pub fn Filter.add(edit self, take directive: Directive) -> DirectiveId {
   claim every rule in (old self).rules() { rule.id < result }
   claim Int(result) == (old self).next_id() and @next_id() == Int(result) + 1
 
-  added = @policy.add(directive)
-  reclassify(edit @entries, edit @revision, @policy, added)
-  added.rules[0].id
+  var change = Change.new()
+  id = @policy.add(directive, edit change)
+  reclassify(edit @entries, edit @revision, @policy, change)
+  id
 }
 
 // Makes an override end `duration` after `now`, unless it was going to end later, and returns the
@@ -128,8 +129,9 @@ pub fn Filter.renew(edit self, id: DirectiveId, now: Moment, duration: Duration)
   wanted = now + duration
   if wanted <= expiry { return expiry }
 
-  renewed = @policy.set_expiry(at, wanted)
-  reclassify(edit @entries, edit @revision, @policy, renewed)
+  var change = Change.new()
+  @policy.set_expiry(at, wanted, edit change)
+  reclassify(edit @entries, edit @revision, @policy, change)
   wanted
 }
 
@@ -138,9 +140,10 @@ pub fn Filter.remove(edit self, id: DirectiveId) -> Bool {
   claim @rules() == (old self).rules().filter(rule => rule.id != id)
   claim result == (old self).rules().any(rule => rule.id == id)
 
-  removed = @policy.remove_where(rule => rule.id == id)
-  reclassify(edit @entries, edit @revision, @policy, removed)
-  not removed.rules.is_empty()
+  var change = Change.new()
+  removed = @policy.remove_where(rule => rule.id == id, edit change)
+  reclassify(edit @entries, edit @revision, @policy, change)
+  not removed.is_empty()
 }
 
 // Removes the overrides that have expired, and returns them. They stop applying on time without
@@ -149,9 +152,10 @@ pub fn Filter.remove_expired(edit self, now: Moment) -> List<Rule> {
   claim result == (old self).rules().filter(rule => rule.directive.has_expired(now))
   claim @rules() == (old self).rules().filter(rule => not rule.directive.has_expired(now))
 
-  removed = @policy.remove_where(rule => rule.directive.has_expired(now))
-  reclassify(edit @entries, edit @revision, @policy, removed)
-  removed.rules
+  var change = Change.new()
+  removed = @policy.remove_where(rule => rule.directive.has_expired(now), edit change)
+  reclassify(edit @entries, edit @revision, @policy, change)
+  removed
 }
 
 // Returns the earliest time at which `remove_expired` has something to remove. It may have passed.
@@ -293,7 +297,7 @@ fn reclassify(edit entries: List<Entry>, edit revision: Revision, policy: Policy
   if change.is_empty() { return }
   revision.number += 1
   for edit entry in entries {
-    entry.tally = change.retally(entry.site, entry.tally)
+    entry.tally = change.apply(entry.site, entry.tally)
     classification = entry.tally.classification()
     if classification == entry.classification { continue }
     entry.classification = classification

@@ -1,5 +1,5 @@
-// Why a change's shifts are enough: only the rules that cover a site and aren't hidden affect its
-// tally, and most edits do the same to all the sites of one level.
+// Why a Change is enough: only the rules that cover a site and aren't hidden affect its tally, and
+// most GroupChanges do the same to all the sites of one level.
 
 part of policy
 
@@ -68,30 +68,30 @@ proof fn covered_sites_are_alike(group: Group, sample: Site, site: Site) {
   }
 }
 
-proof fn even_edit_needs_one_sample(one: Edit, component: Text) {
-  require not one.before.goes_beyond(component) and not one.after.goes_beyond(component)
+proof fn one_site_for_each_level_is_enough(group: GroupChange, component: Text) {
+  require not group.before.goes_beyond(component) and not group.after.goes_beyond(component)
 
   claim every site: Site {
     every effect: Effect {
       if prefix_covers(component, site.component) {
-        one.gain(site, effect) == one.gain(Site { component, level: site.level }, effect)
+        group.gain(site, effect) == group.gain(Site { component, level: site.level }, effect)
       }
     }
   } by {
-    covered_sites_are_alike(one.before, Site { component, level: site.level }, site)
-    covered_sites_are_alike(one.after, Site { component, level: site.level }, site)
+    covered_sites_are_alike(group.before, Site { component, level: site.level }, site)
+    covered_sites_are_alike(group.after, Site { component, level: site.level }, site)
   }
 }
 
 // Only one prefix of the site's component has this size.
-proof fn one_more_prefix(shifts: Shifts, site: Site, end: Size) {
+proof fn one_more_prefix(change: Change, site: Site, end: Size) {
   require end <= site.component.size
 
   claim every effect: Effect {
-    shifts.gain_below(end + 1, site, effect) - shifts.gain_below(end, site, effect)
+    change.gain_below(end + 1, site, effect) - change.gain_below(end, site, effect)
       == if is_between_parts(site.component, end)
-          and shifts.by_component.get(site.component[..end]) is some(shift) {
-            shift.gain(site, effect)
+          and change.by_component.get(site.component[..end]) is some(found) {
+            found.gain(site, effect)
           } else {
             0
           }
@@ -99,7 +99,7 @@ proof fn one_more_prefix(shifts: Shifts, site: Site, end: Size) {
 }
 
 // The gain from the components that are shorter than `size`.
-spec fn Shifts.gain_below(self, size: Int, site: Site, effect: Effect) -> Int {
+spec fn Change.gain_below(self, size: Int, site: Site, effect: Effect) -> Int {
   @by_component.entry_list()
     .sum(entry => if entry.key.size < size and prefix_covers(entry.key, site.component) {
       entry.value.gain(site, effect)
