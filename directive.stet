@@ -93,12 +93,26 @@ pub fn Directive.rank(self) -> (Bool, i128, Int, Int) {
   claim result.1 == total_fields(steps_of(self)) and result.2 == total_names(steps_of(self))
   claim never panics
 
-  var field_count: i128 = count_distinct(@fields), name_count = Int(not @operation.is_empty())
-  for at, step in @later_steps {
-    invariant field_count == without_repeats(@fields).size + total_fields(@later_steps[..at])
-    invariant name_count == Int(@operation != "") + total_names(@later_steps[..at])
-    invariant 0 <= field_count <= (at + 1) * (1 << 48) and 0 <= name_count <= at + 1
+  @rank_up_to(@later_steps.size)
+}
 
+// The rank that it would have with no later steps. Use `rank` to compare directives that have any.
+pub fn Directive.precedence(self) -> (Bool, Int, Bool, Int) {
+  (is_override, field_count, name_count, component_size) = @rank_up_to(0)
+  (is_override, Int(field_count), name_count == 1, component_size)
+}
+
+// Counts the steps as far as `last`. It's inline so that `precedence` has no loop over the steps.
+inline fn Directive.rank_up_to(self, last: Size) -> (Bool, i128, Int, Int) {
+  proved require last <= @later_steps.size
+
+  var field_count: i128 = 0, name_count = 0
+  for at in 0..last + 1 {
+    invariant field_count == total_fields(steps_of(self)[..min(at, steps_of(self).size)])
+    invariant name_count == total_names(steps_of(self)[..min(at, steps_of(self).size)])
+    invariant 0 <= field_count <= at * (1 << 48) and 0 <= name_count <= at
+
+    step = @step(at)
     field_count += count_distinct(step.fields)
     name_count += Int(not step.operation.is_empty())
   }
@@ -106,19 +120,15 @@ pub fn Directive.rank(self) -> (Bool, i128, Int, Int) {
   (@expires is not none, field_count, name_count, @component.size)
 }
 
-// Gives the same order as `rank`, more quickly, among directives that have no later steps. It
-// doesn't look at those, so use `rank` to compare any others.
-pub fn Directive.precedence(self) -> (Bool, Int, Bool, Int) {
-  (@expires is not none, count_distinct(@fields), not @operation.is_empty(), @component.size)
-}
-
 // Repeating a field doesn't make a step any more specific.
 fn count_distinct(fields: [Field]) -> Int {
   claim result == without_repeats(fields).size
 
-  var count = 0
-  for at, field in fields {
-    if not fields[..at].has(field) { count += 1 }
+  var count = fields.size
+  for at in 1..fields.size {
+    invariant fields.is_empty() or count == without_repeats(fields[..at]).size + fields.size - at
+
+    if fields[..at].has(fields[at]) { count -= 1 }
   }
 
   count

@@ -196,6 +196,9 @@ pub fn Rule.outranks(self, other: Rule) -> Bool {
   claim result == comes_first(self, other)
 
   if @directive.is_limit != other.directive.is_limit { return @directive.is_limit }
+
+  // Without later steps, `precedence` gives the same order as `rank`, and a check that compares
+  // many directives takes as little as half the time.
   if @directive.later_steps.is_empty() and other.directive.later_steps.is_empty() {
     return (@directive.precedence(), Int(@id)) > (other.directive.precedence(), Int(other.id))
   }

@@ -6,6 +6,32 @@ part of directive
 pub data Step { operation: Text = "", fields: List<Field> = [] }
   where not operation.is_empty() or not fields.is_empty(), "a step needs an operation or a field"
 
+// A Directive keeps its first step in one shape and the rest in another. This borrows either, so
+// that each job is written once, and copies nothing. Its functions are inline, since a check uses
+// them for every directive and operation.
+type StepView { operation: Str, fields: [Field] }
+
+inline fn Step.view(self) -> StepView { StepView { operation: @operation, fields: @fields } }
+
+// If the directive isn't scoped, its first step is empty, and so asks for nothing.
+inline fn Directive.step(self, at: Size) -> StepView {
+  proved require at <= @later_steps.size
+
+  if at > 0 { return @later_steps[at - 1].view() }
+  StepView { operation: @operation, fields: @fields }
+}
+
+inline fn StepView.selects(self, name: Str, fields: [Field]) -> Bool {
+  (@operation.is_empty() or @operation == name) and @fields.all(field => fields.has(field))
+}
+
+// The order and the repeats of the fields don't matter.
+inline fn StepView.is_same_as(self, other: StepView) -> Bool {
+  @operation == other.operation
+    and @fields.all(field => other.fields.has(field))
+    and other.fields.all(field => @fields.has(field))
+}
+
 // Returns all of its steps, outermost first.
 pub fn Directive.steps(self) -> List<Step> {
   claim result == steps_of(self)
@@ -22,16 +48,7 @@ pub fn Directive.selects(self, name: Str, fields: [Field]) -> Bool {
   claim result
     == ((@operation == "" or @operation == name) and every field in @fields { fields.has(field) })
 
-  (@operation.is_empty() or @operation == name) and @fields.all(field => fields.has(field))
-}
-
-fn Directive.selects_at(self, step: Size, name: Str, fields: [Field]) -> Bool {
-  proved require step <= @later_steps.size
-
-  if step == 0 { return @selects(name, fields) }
-  later = @later_steps[step - 1]
-  (later.operation.is_empty() or later.operation == name)
-    and later.fields.all(field => fields.has(field))
+  @step(0).selects(name, fields)
 }
 
 // Whether each step can be given its own operation, entered later than the one for the step before.
@@ -60,45 +77,41 @@ fn Directive.matches_in_order(self, operations: [Operation], event_fields: [Fiel
 
   claim result == fits(steps, frames)
 
-  var step = 0
+  var step = 0, wanted = @step(0)
   for at, operation in operations {
     invariant 0 <= step < steps.size and fit_up_to(steps, frames[..at], step)
+    invariant wanted.operation == steps[step].operation and wanted.fields == steps[step].fields
 
-    if not @selects_at(step, operation.name, operation.fields) { continue }
+    if not wanted.selects(operation.name, operation.fields) { continue }
     if step == @later_steps.size {
       proof later_frames_do_no_harm(steps[..steps.size], frames, at + 1)
       return true
     }
 
     step += 1
+    wanted = @step(step)
   }
 
-  step == @later_steps.size and @selects_at(step, "", event_fields)
+  step == @later_steps.size and wanted.selects("", event_fields)
 }
 
 // Whether the two have the same steps, and are both overrides or both standing.
 pub fn Directive.has_same_scope(self, other: Directive) -> Bool {
   claim result == same_scope(self, other)
 
+  // Most pairs differ at the first step. If that shared the loop below, adding a directive among
+  // many others would take up to half as long again.
   if (@expires is none) != (other.expires is none)
-      or @operation != other.operation
-      or not are_same_fields(@fields, other.fields)
+      or not @step(0).is_same_as(other.step(0))
       or @later_steps.size != other.later_steps.size {
     return false
   }
 
   for at, step in @later_steps {
-    twin = other.later_steps[at]
-    if step.operation != twin.operation or not are_same_fields(step.fields, twin.fields) {
-      return false
-    }
+    if not step.view().is_same_as(other.later_steps[at].view()) { return false }
   }
 
   true
-}
-
-fn are_same_fields(a: [Field], b: [Field]) -> Bool {
-  a.all(field => b.has(field)) and b.all(field => a.has(field))
 }
 
 // These definitions are only used by claims.

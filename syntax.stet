@@ -23,10 +23,9 @@ Directive is Shown {
     var line = if @is_limit { "limit " } else { "" }
     if not @component.is_empty() { line.add("{spell(@component)}=") }
     line.add(@level.name)
-    print_step(edit line, @operation, @fields)
-    for step in @later_steps {
-      line.add(" then")
-      print_step(edit line, step.operation, step.fields)
+    for at in 0..=@later_steps.size {
+      if at > 0 { line.add(" then") }
+      @step(at).print(edit line)
     }
 
     if @expires is some(expiry) { line.add(" until {time.format(expiry)}") }
@@ -34,9 +33,9 @@ Directive is Shown {
   }
 }
 
-fn print_step(edit line: Text, operation: Str, fields: [Field]) {
-  if not operation.is_empty() { line.add(" in {spell(operation)}") }
-  for at, (name, value) in fields {
+fn StepView.print(self, edit line: Text) {
+  if not @operation.is_empty() { line.add(" in {spell(@operation)}") }
+  for at, (name, value) in @fields {
     line.add(" {if at == 0 { "where" } else { "and" }} {spell(name)}={spell(value)}")
   }
 }
