@@ -4,6 +4,8 @@
 //   limit [COMPONENT=]LEVEL
 //
 // A STEP is [in OPERATION] [where FIELD=VALUE [and …]], with at least one of the two.
+//
+// Parsing takes about a tenth longer if the functions that are marked inline aren't.
 
 part of directive
 
@@ -70,6 +72,29 @@ fn read_directive(edit scanner: Scanner, now: Moment) -> Directive {
   claim scanner.remaining() <= old scanner.remaining()
 
   is_limit = eat_limit(edit scanner)
+  (component, level) = read_setting(edit scanner)
+  if is_limit {
+    require_end_of_limit(edit scanner)
+    return Directive { component, level, is_limit }
+  }
+
+  (operation, fields, later_steps) = read_steps(edit scanner)
+  expires = read_expiry(edit scanner, now)
+  Directive { component, operation, fields, later_steps, level, expires }
+}
+
+fn require_end_of_limit(edit scanner: Scanner) {
+  claim scanner.remaining() <= old scanner.remaining()
+
+  if not is_at_terminator(edit scanner) {
+    fail scanner.error("a limit ends at its level, and takes no in, where, for or until")
+  }
+}
+
+// Reads [COMPONENT=]LEVEL.
+inline fn read_setting(edit scanner: Scanner) -> (Text, Verbosity) {
+  claim scanner.remaining() <= old scanner.remaining()
+
   var start = scanner.offset(), word = read_word(edit scanner, "a component or a level")
   var component = ""
   if eat_equals(edit scanner) {
@@ -80,32 +105,34 @@ fn read_directive(edit scanner: Scanner, now: Moment) -> Directive {
 
   level = Verbosity.from_name(word.lower_ascii())
     else fail scanner.error_at(start, "expected off, error, warn, info, debug or trace")
-  if is_limit {
-    if is_at_terminator(edit scanner) { return Directive { component, level, is_limit } }
-    fail scanner.error("a limit ends at its level, and takes no in, where, for or until")
-  }
-
-  (operation, fields) = read_step(edit scanner)
-  var later_steps = List<Step>()
-  start = scanner.offset()
-  while eat_then(edit scanner) {
-    decreases scanner.remaining()
-    invariant later_steps.is_empty() or not operation.is_empty() or not fields.is_empty()
-    invariant later_steps.size + scanner.remaining() < old scanner.remaining()
-
-    if operation.is_empty() and fields.is_empty() {
-      fail scanner.error_at(start, "expected a step before then, starting with in or where")
-    }
-
-    later_steps.push(read_later_step(edit scanner))
-  }
-
-  expires = read_expiry(edit scanner, now)
-  Directive { component, operation, fields, later_steps, level, expires }
+  (component, level)
 }
 
-// Returns an operation and fields, which are both empty if no step comes next.
-inline fn read_step(edit scanner: Scanner) -> (Text, List<Field>) {
+// Returns the steps as a Directive keeps them: the first one's operation and fields, and the rest.
+inline fn read_steps(edit scanner: Scanner) -> (Text, List<Field>, List<Step>) {
+  claim scanner.remaining() <= old scanner.remaining()
+
+  first = read_step(edit scanner) else {
+    start = scanner.offset()
+    if not eat_keyword(edit scanner, "then") { return ("", [], []) }
+    fail scanner.error_at(start, "expected a step before then, starting with in or where")
+  }
+
+  var later_steps = List<Step>()
+  while eat_keyword(edit scanner, "then") {
+    decreases scanner.remaining()
+    invariant later_steps.size + scanner.remaining() < old scanner.remaining()
+
+    step = read_step(edit scanner)
+      else fail scanner.error("expected a step after then, starting with in or where")
+    later_steps.push(step)
+  }
+
+  (first.operation, first.fields, later_steps)
+}
+
+// Returns none if no step comes next.
+inline fn read_step(edit scanner: Scanner) -> Step? {
   claim scanner.remaining() <= old scanner.remaining()
 
   operation = if eat_keyword(edit scanner, "in") { read_operation(edit scanner) } else { "" }
@@ -116,18 +143,7 @@ inline fn read_step(edit scanner: Scanner) -> (Text, List<Field>) {
     fields.push(read_field(edit scanner))
   }
 
-  (operation, fields)
-}
-
-fn read_later_step(edit scanner: Scanner) -> Step {
-  claim scanner.remaining() <= old scanner.remaining()
-
-  (operation, fields) = read_step(edit scanner)
-  if operation.is_empty() and fields.is_empty() {
-    fail scanner.error("expected a step after then, starting with in or where")
-  }
-
-  Step { operation, fields }
+  if operation.is_empty() and fields.is_empty() { none } else { Step { operation, fields } }
 }
 
 fn read_operation(edit scanner: Scanner) -> Text {
@@ -219,9 +235,11 @@ fn eat_equals(edit scanner: Scanner) -> Bool {
 }
 
 // The scanner's own `eat_keyword` would look past a line break, which ends a directive here.
-fn eat_keyword(edit scanner: Scanner, keyword: Str) -> Bool {
+inline fn eat_keyword(edit scanner: Scanner, keyword: Str) -> Bool {
   claim scanner.remaining() <= old scanner.remaining() - if result { keyword.size } else { 0 }
 
+  // Usually it isn't there, and this saves scanning whatever word is.
+  if not scanner.rest.starts_with(keyword) { return false }
   var ahead = scanner
   if ahead.eat_while(bare) != keyword { return false }
   ahead.skip_while(blanks)
@@ -229,19 +247,10 @@ fn eat_keyword(edit scanner: Scanner, keyword: Str) -> Bool {
   true
 }
 
-fn eat_then(edit scanner: Scanner) -> Bool {
-  claim scanner.remaining() <= old scanner.remaining() - Int(result)
-
-  // This saves copying the scanner for every directive that has no later step.
-  scanner.rest.starts_with("then") and eat_keyword(edit scanner, "then")
-}
-
 // Before an equals sign, "limit" is the name of a component.
 fn eat_limit(edit scanner: Scanner) -> Bool {
   claim scanner.remaining() <= old scanner.remaining()
 
-  // This saves scanning the first word of every other directive twice.
-  if not scanner.rest.starts_with("limit") { return false }
   var ahead = scanner
   if not eat_keyword(edit ahead, "limit") or ahead.peek_byte() == '=' { return false }
   scanner = ahead
