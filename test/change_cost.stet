@@ -1,13 +1,12 @@
 // Checks that a change costs about the same, however many directives there already are.
 //
-// Each workload is timed among 2,000 directives and among a few, so the machine's speed doesn't
-// matter.
-import verbosity { Filter, Level, ParseError, Site }
-import /tests/setup { noon }
+// Each workload is timed among 2,000 directives and among a few.
+import verbosity { Filter, Level, Site }
+import /tests/setup { add_text, noon }
+import ./support/pace { expect_pace }
 
 const site_count = 10_000
 const directive_count = 2_000
-const max_slowdown = 5
 
 fn register_sites(edit filter: Filter) {
   for index in 0..site_count {
@@ -73,9 +72,7 @@ const changes: List<Text> = [
 
 fn crowded(crowd: Crowd, size: Int) -> Filter {
   var filter = Filter.new(:info)
-  for index in reverse 0..size {
-    _ = filter.add(verbosity.parse(line_of(crowd, index), noon)[0])
-  }
+  for index in reverse 0..size { _ = add_text(edit filter, line_of(crowd, index)) }
 
   register_sites(edit filter)
   filter
@@ -96,7 +93,7 @@ fn time_changing(edit filter: Filter, change: Str, limit: Duration) -> Duration 
 
 // The override covers every site, and each renewal makes it end later.
 fn time_renewing(edit filter: Filter, limit: Duration) -> Duration {
-  id = filter.add(verbosity.parse("trace in request for 1m", noon)[0])
+  id = add_text(edit filter, "trace in request for 1m")[0]
   start = Clock.monotonic()
   for minutes in 2..=100 {
     if filter.renew(id, noon, minutes * 1m) != noon + minutes * 1m { panic("it wasn't renewed") }
@@ -108,42 +105,22 @@ fn time_renewing(edit filter: Filter, limit: Duration) -> Duration {
   spent
 }
 
-// `time` runs a workload among many directives or among few, and may give up at a limit. A busy
-// machine can slow one run, but a real slowdown shows in all five.
-fn keeps_pace(what: Str, time: fn(Bool, Duration) -> Duration fails ParseError) -> Bool {
-  for _ in 0..5 {
-    few = time(false, 1h)
-    many = time(true, few * max_slowdown)
-    if many <= few * max_slowdown {
-      Console.print("{what}: {many} among many directives, and {few} among few")
-      return true
-    }
-  }
-
-  Console.print("{what}: more than {max_slowdown} times slower among many directives")
-  false
-}
-
-fn main() -> u8 {
-  var is_steady = keeps_pace("loading", (is_crowded, limit) => time_loading(is_crowded, limit))
+fn main() {
+  expect_pace("loading", limit => time_loading(false, limit), limit => time_loading(true, limit))
   for crowd in Crowd.all {
     var few = crowded(crowd, 2), many = crowded(crowd, directive_count)
     for change in changes {
-      kept_pace = keeps_pace("{crowd}, then {change}", (is_crowded, limit) => {
-        edit filter = if is_crowded { many } else { few }
-        time_changing(edit filter, change, limit)
-      })
-
-      is_steady = is_steady and kept_pace
+      expect_pace(
+        "{crowd}, then {change}",
+        limit => time_changing(edit few, change, limit),
+        limit => time_changing(edit many, change, limit),
+      )
     }
 
-    renewing_kept_pace = keeps_pace("{crowd}, then renewing", (is_crowded, limit) => {
-      edit filter = if is_crowded { many } else { few }
-      time_renewing(edit filter, limit)
-    })
-
-    is_steady = is_steady and renewing_kept_pace
+    expect_pace(
+      "{crowd}, then renewing",
+      limit => time_renewing(edit few, limit),
+      limit => time_renewing(edit many, limit),
+    )
   }
-
-  if is_steady { 0 } else { 1 }
 }

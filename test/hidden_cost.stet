@@ -1,13 +1,12 @@
 // Checks that directives which newer ones hide cost no more than any others.
 //
 // Each workload turns detail on and then off again, 400 times, with 1,000 sites. It's timed against
-// the same directives with the detail never turned on, so the machine's speed doesn't matter. When
-// each hidden directive took a full check of its own, the first was hundreds of times slower.
+// the same directives with the detail never turned on.
 import verbosity { Filter, Site }
-import /tests/setup { noon }
+import /tests/setup { add_text }
+import ./support/pace { expect_pace }
 
 const pair_count = 400
-const max_slowdown = 5
 
 type Workload = customers | one_operation | overrides | longer_component
 
@@ -31,10 +30,7 @@ fn time_adding(workload: Workload, level: Str, limit: Duration) -> Duration {
 
   start = Clock.monotonic()
   for index in 0..pair_count {
-    for directive in verbosity.parse(pair(workload, index, level), noon) {
-      _ = filter.add(directive)
-    }
-
+    _ = add_text(edit filter, pair(workload, index, level))
     if sites.any(id => filter.classification(id) != :never) { panic("a directive isn't hidden") }
     if Clock.monotonic() - start > limit { break }
   }
@@ -42,18 +38,13 @@ fn time_adding(workload: Workload, level: Str, limit: Duration) -> Duration {
   Clock.monotonic() - start
 }
 
-// A busy machine can slow one run, but a real slowdown shows in all three.
-fn keeps_pace(workload: Workload) -> Bool {
-  for _ in 0..3 {
-    plain = time_adding(workload, "info", 1h)
-    hidden = time_adding(workload, "debug", plain * max_slowdown)
-    Console.print("{workload}: {hidden} with hidden detail, and {plain} without")
-    if hidden <= plain * max_slowdown { return true }
+fn main() {
+  for workload in Workload.all {
+    expect_pace(
+      "adding hidden pairs, {workload}",
+      limit => time_adding(workload, "info", limit),
+      limit => time_adding(workload, "debug", limit),
+      tries: 3,
+    )
   }
-
-  false
-}
-
-fn main() -> u8 {
-  if Workload.all.all(workload => keeps_pace(workload)) { 0 } else { 1 }
 }
