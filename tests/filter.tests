@@ -1,6 +1,6 @@
 // These use the package as another program would.
 import verbosity { Context, Decision, Directive, Filter, Revision, Site }
-import ./setup { noon }
+import ./setup { add_text, lists_every_site, noon, numbered, with_db_sites }
 
 const pool_debug = Site { component: "db.pool", level: :debug }
 
@@ -128,6 +128,26 @@ test "a level can be set thousands of times, and the newest setting counts" {
     _ = filter.add(Directive { component: "db", level: if turn % 2 == 0 { :debug } else { :info } })
     expect filter.classification(site) == if turn % 2 == 0 { :always } else { :never }
   }
+}
+
+test "each of a thousand repeats stays until it's removed, and the newest decides" {
+  set_time_limit(120s)
+  var filter = with_db_sites(""), context = Context.new()
+  _ = context.enter("request")
+  site = Site { component: "db.part0", level: :debug }
+  registered = filter.revision
+  ids = add_text(edit filter, numbered("debug in request for 10m", 1000))
+  expect filter.rules().size == 1000 and lists_every_site(filter, registered, :conditional)
+  expect filter.check(site, context, noon + 5m)
+    == Decision { is_enabled: true, directive: ids[999] }
+
+  expect filter.remove(ids[999])
+  expect filter.check(site, context, noon + 5m)
+    == Decision { is_enabled: true, directive: ids[998] }
+
+  expect not filter.remove(ids[999])
+  seen = filter.revision
+  expect filter.remove_expired(noon + 10m).size == 999 and lists_every_site(filter, seen, :never)
 }
 
 // These give names with parts that are empty, end in a separator or begin with another part.
