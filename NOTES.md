@@ -27,25 +27,25 @@ None.
    keeps its id, and wins and loses against the same directives as before.
 10. A reload, as README.md shows it, never removes a directive that reloading didn't load, and never
     adds, extends or removes an override. A refused one changes nothing.
-11. Hidden directives slow a change down no more than any others do. Hidden repeats of an override,
-    and directives with other steps, add nothing to what it costs for each site. Cleaning up takes
-    at most five times as long as removing the same overrides by id.
+11. Directives that newer ones hide slow a change down no more than any others do. Hidden repeats of
+    an override, and directives with other steps, add nothing to what it costs for each site.
+    Cleaning up takes at most five times as long as removing the same overrides by id.
 12. For each directive, a check's time grows no faster than the operations and the steps together.
 
 ## Other rules
 - `parse` refuses the whole text at its first mistake, and gives the line and column. A duration
   that isn't positive is a mistake, and so is an empty operation name. A limit's step or expiry is
   refused at its first word. An empty component, as in `""=debug`, covers every component.
-- `then` and `limit` are only keywords in lower case and without quotes, and `limit` only with no
-  `=` after it.
+- `then` and `limit` are only keywords in lower case and without quotes, `then` only after a step,
+  and `limit` only with no `=` after it. So `in then` and `limit=debug` use them as names.
 - Names and values are compared exactly, byte by byte. Only a level may be typed in any case.
 - Every expiry prints with a fraction, so a whole second has `.000`. It parses with or without one.
 - An override stops applying at the very moment of its expiry. One that has already expired can be
   added, and does nothing.
 - Expiry goes by the time that the caller passes. If their clock is set back, an override that
   hasn't been removed applies again, and can be renewed.
-- A reload reports a mistake in its text ahead of any override. It names an override as that prints,
-  so one that was typed with `for` is named with `until`.
+- A reload reports a mistake in its text ahead of any override. It names the first override as that
+  prints, so one that was typed with `for` is named with `until`.
 - An operation may have several values for one field, and a directive matches any of them.
   `set_field` replaces them all.
 - Leaving an operation twice, or setting a field on one that was left, does nothing.
