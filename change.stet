@@ -129,6 +129,7 @@ fn Change.apply_by_prefix(self, site: Site, before: Tally) -> Tally {
       tally.count(effect) == before.count(effect) + @gain_below(end, site, effect)
     }
 
+    // Each pass adds the gain from the one prefix that has this size.
     proof one_more_prefix(self, site, end)
     if not is_between_parts(site.component, end) { continue }
     change = @by_component.get(site.component[..end]) else continue
@@ -181,8 +182,8 @@ pub spec fn Policy.had_tally(self, site: Site, tally: Tally, change: Change) -> 
   }
 }
 
-// Each function that changes rules claims `has_recorded`: every count has moved since `before` by
-// just what its Change has gained, between `from` and `to`.
+// `has_recorded` says that every count has moved since `before` by just what the Change has gained,
+// between `from` and `to`. It's the same for a Policy, its lineup and each group.
 
 pub spec fn Policy.has_recorded(self, before: Policy, from: Change, to: Change) -> Bool {
   every site: Site {

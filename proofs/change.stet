@@ -47,6 +47,7 @@ proof fn hidden_rules_do_not_count(all: Group, kept: Group, site: Site) {
 
   claim every effect: Effect { all.count(site, effect) == kept.count(site, effect) }
 
+  // The same rules are exposed in both.
   prove every rule in all.rules {
     if all.is_exposed(rule, site) { kept.rules.has(rule) and kept.is_exposed(rule, site) }
   }
@@ -63,6 +64,7 @@ proof fn covered_sites_are_alike(group: Group, sample: Site, site: Site) {
 
   claim every effect: Effect { group.count(site, effect) == group.count(sample, effect) }
 
+  // The same rules cover both.
   prove every rule in group.rules {
     rule.directive.covers(site.component) == rule.directive.covers(sample.component)
   }
