@@ -68,8 +68,8 @@ file that its heading links to, or in verbosity.stet if it starts with `Filter`.
 - If an event is enabled, so is an error with the same component, context, time and fields
   (`errors_are_dropped_last`). One with other fields may not be, as under
   `db=off; db=debug where status=500`.
-- Adding a directive and removing it changes no answer for another component, or where one of its
-  steps matches nothing (`directive_leaves_others_alone`).
+- Adding a directive, or removing it again, changes no answer for another component, or where one of
+  its steps matches nothing (`directive_leaves_others_alone`).
 
 ### [Limits](proved/limits.stet)
 - Until a limit is removed, an event that it forbids is disabled and its site is `:never`, whatever
